@@ -1,0 +1,15 @@
+# Notes
+
+## Open questions about the spec
+- **Which sizes are allowed?** The spec doesn't say. The caller lists the sizes that a bake may use, since each camera or LUT box takes different ones. Every table has 2 to 256 points on a side, which is the range of the .cube format.
+- **Whose worst color is reported when no size is good enough?** That of the largest allowed size.
+- **Do tables need an input range of their own,** like DOMAIN_MIN and DOMAIN_MAX in a .cube file? The spec doesn't mention one, so every table covers 0 to 1, and the tool scales its pixels to that.
+
+## Rules that must always hold
+1. A damaged table never touches a pixel, and I'm told what's wrong with it. A sound table is never refused.
+2. Grays stay exactly gray through any table whose own grays are neutral, and through a table that's baked from such tables.
+3. A pixel gets the color that tetrahedral interpolation gives, and never becomes NaN or infinite.
+4. A baked table is within my tolerance of the stack on every color that's checked, including colors between its grid points.
+5. No smaller allowed size would have been good enough.
+6. If no allowed size is good enough, I get no table. I'm told so, and shown the color that's worst.
+7. No numbers that I pass in crash the grading tool.
