@@ -1,0 +1,74 @@
+// Color tables, and the check that keeps damaged ones out.
+
+import ./rgb { Rgb }
+
+// A table has this many points on a side. The range is that of the .cube format.
+export const min_size = 2
+export const max_size = 256
+
+pub type TableSize = Int where min_size <= it <= max_size
+
+// A table that has passed the check. It maps each color of the cube from 0 to 1 to another color.
+pub type Table { pub readonly size: TableSize, pub readonly entries: List<Rgb> }
+  where entries.size == size * size * size
+  claim every entry in @entries { entry.is_finite() }
+
+pub data WrongCount { expected: Int, found: Int }
+
+// A number's position among those that were passed, and the grid point that it belongs to.
+pub data BadNumber { position: Int, red: Int, green: Int, blue: Int }
+
+// Why a table was refused.
+pub type Damage = bad_size(Int) | wrong_count(WrongCount) | not_finite(BadNumber)
+
+Damage is Shown {
+  fn text(self) -> Text { @message() }
+}
+
+// Returns the reason as a sentence for the colorist.
+export fn Damage.message(self) -> Text {
+  match self {
+    :bad_size(size) => "a table has {min_size} to {max_size} points on a side, not {size}"
+    :wrong_count(count) => "the table should have {count.expected} numbers, but has {count.found}"
+    :not_finite(at) => "the entry at grid point ({at.red}, {at.green}, {at.blue}) isn't finite"
+  }
+}
+
+// Checks a table and copies it. `numbers` has the red, green and blue of each grid point, in the
+// order of a .cube file, where red changes fastest and blue slowest.
+export fn Table.new(size: Int, numbers: [F32]) -> Table fails Damage {
+  claim succeeds
+    == (2 <= size <= 256
+      and numbers.size == 3 * size * size * size
+      and every number in numbers { number.is_finite() })
+
+  claim if succeeds {
+    result.size == size and every i, entry in result.entries {
+      identical(entry, Rgb { r: numbers[3 * i], g: numbers[3 * i + 1], b: numbers[3 * i + 2] })
+    }
+  }
+
+  side = TableSize.of(size) else fail :bad_size(size)
+  count = side * side * side
+  if numbers.size != 3 * count {
+    fail :wrong_count(WrongCount { expected: 3 * count, found: numbers.size })
+  }
+
+  if numbers.find_where(number => not number.is_finite()) is some(position) {
+    point = position / 3
+    (red, green, blue) = (point % side, point / side % side, point / side / side)
+    fail :not_finite(BadNumber { position, red, green, blue })
+  }
+
+  entries = List.filled_by(count, i => {
+    Rgb { r: numbers[3 * i], g: numbers[3 * i + 1], b: numbers[3 * i + 2] }
+  })
+
+  Table { size: side, entries }
+}
+
+// Returns the number of points on a side.
+export fn Table.side(self) -> Int { @size }
+
+// Returns the color at each grid point, with red changing fastest and blue slowest.
+export fn Table.colors(self) -> [Rgb] { @entries }
