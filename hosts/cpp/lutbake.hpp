@@ -1,0 +1,104 @@
+// The library for C++17: tables free themselves, and a refusal is an exception.
+// A Table never changes, so copies share their memory, and any number of threads may use one.
+#pragma once
+
+#include <cstddef>
+#include <cstdint>
+#include <memory>
+#include <new>
+#include <stdexcept>
+#include <string>
+#include <vector>
+
+// The C types are hidden otherwise, and gcc then warns of every class that holds one.
+#ifndef STET_HIDES_NOTHING
+#define STET_HIDES_NOTHING
+#endif
+#include "lutbake.h"
+
+namespace lutbake {
+
+using Rgb = lutbake_Rgb;
+
+namespace detail {
+
+// Throws if a call was stopped, which would otherwise abort the process.
+inline void require_returned(lutbake_TryStatus status) {
+  if (status == lutbake_OUT_OF_MEMORY) throw std::bad_alloc();
+  if (status != lutbake_RETURNED) throw std::invalid_argument(lutbake_stopped());
+}
+
+template <class Reason>
+std::string message_of(lutbake_TryStatus (*describe)(lutbake_Heap *, const Reason *, lutbake_Text *),
+                       const Reason &reason) {
+  lutbake_Text text;
+  require_returned(describe(nullptr, &reason, &text));
+  std::unique_ptr<lutbake_Text, void (*)(lutbake_Text *)> owner(&text, lutbake_drop_Text);
+  return std::string(text.data, text.size);
+}
+
+}  // namespace detail
+
+// A table was refused. what() says why in words, and `damage` has the same as data.
+struct DamagedTable : std::runtime_error {
+  explicit DamagedTable(const lutbake_Damage &reason)
+      : std::runtime_error(detail::message_of(lutbake_try_Damage_message, reason)), damage(reason) {}
+
+  lutbake_Damage damage;
+};
+
+class Table {
+ public:
+  // Checks and copies the red, green and blue of each grid point, with red changing fastest and blue
+  // slowest. Throws DamagedTable.
+  Table(std::int64_t size, const float *numbers, std::size_t count) {
+    lutbake_TableOrDamage made;
+    detail::require_returned(lutbake_try_Table_new(nullptr, size, {numbers, count}, &made));
+    if (made.kind == lutbake_TableOrDamage_failed) throw DamagedTable(made.failed);
+    owner_ = adopt(made.ok);
+  }
+
+  Table(std::int64_t size, const std::vector<float> &numbers) : Table(size, numbers.data(), numbers.size()) {}
+
+  // Declaring these leaves out the moves, so that no Table is ever empty.
+  Table(const Table &) = default;
+  Table &operator=(const Table &) = default;
+
+  // The number of points on a side.
+  std::int64_t size() const { return lutbake_Table_side(handle()); }
+
+  // The table's numbers, in the order that the constructor takes them.
+  std::vector<float> numbers() const {
+    lutbake_RgbSlice colors = lutbake_Table_colors(handle());
+    std::vector<float> all;
+    all.reserve(3 * colors.size);
+    for (std::size_t i = 0; i < colors.size; i++) {
+      all.insert(all.end(), {colors.data[i].r, colors.data[i].g, colors.data[i].b});
+    }
+    return all;
+  }
+
+ private:
+  struct Owner {
+    explicit Owner(lutbake_Table made) : handle(made) {}
+    Owner(const Owner &) = delete;
+    ~Owner() { lutbake_drop_Table(&handle); }
+
+    lutbake_Table handle;
+  };
+
+  static std::shared_ptr<const Owner> adopt(lutbake_Table made) {
+    try {
+      return std::make_shared<Owner>(made);
+    } catch (...) {
+      lutbake_drop_Table(&made);
+      throw;
+    }
+  }
+
+  const lutbake_Table *handle() const { return &owner_->handle; }
+
+  std::shared_ptr<const Owner> owner_;
+};
+
+}  // namespace lutbake
