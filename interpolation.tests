@@ -1,0 +1,51 @@
+import random
+import ./samples { SmallSize, gray, is_near, model_color, random_color, random_neutral_table }
+import ./samples { random_table, rgb, table_of }
+
+test "it's tetrahedral, and not trilinear" {
+  // Only white is lit, so its weight shows: the least channel, and not the product of all three.
+  lut = table_of(2, color => gray(color.r * color.g * color.b))
+  expect map_color(lut, rgb(0.75, 0.5, 0.25)) == gray(0.25)
+
+  // Red is a corner only of the two tetrahedra in which red is the largest channel.
+  red_only = table_of(2, color => gray(if color == rgb(1.0, 0.0, 0.0) { 1.0 } else { 0.0 }))
+  expect map_color(red_only, rgb(0.75, 0.125, 0.25)) == gray(0.5)
+  expect map_color(red_only, rgb(0.5, 0.75, 0.25)) == gray(0.0)
+}
+
+test "it agrees with the model" (size: SmallSize, seed: Int, any_color: Rgb) {
+  var rng = random.new(seed)
+  lut = random_table(size, edit rng)
+  for color in List.filled_by(50, _ => random_color(edit rng)) + [any_color] {
+    expect is_near(map_color(lut, color), model_color(lut, color), 2e-7)
+  }
+}
+
+test "it agrees with the model on grid points, on faces and at ties" (seed: Int) {
+  var rng = random.new(seed)
+  lut = random_table(3, edit rng)
+  for entry in table_of(9, color => color).colors() {
+    expect is_near(map_color(lut, entry), model_color(lut, entry), 2e-7)
+  }
+}
+
+test "a channel that's out of range is clamped, and a NaN counts as 0" {
+  lut = table_of(5, color => color)
+  expect map_color(lut, rgb(-0.5, 0.3, 7.0)) == rgb(0.0, 0.3, 1.0)
+  expect map_color(lut, rgb(F32.infinity(), F32.nan(), -F32.infinity())) == rgb(1.0, 0.0, 0.0)
+}
+
+test "a flat table gives exactly its color, however large" (color: Rgb) {
+  for level in [F32(1.0), 0.1, -3.0, F32.max_value(), -F32.max_value()] {
+    expect map_color(table_of(4, _ => gray(level)), color) == gray(level)
+  }
+}
+
+test "grays stay gray through a neutral table" (size: SmallSize, seed: Int, any_level: F32) {
+  var rng = random.new(seed)
+  lut = random_neutral_table(size, edit rng)
+  for level in List.filled_by(50, _ => F32(rng.float())) + [any_level] {
+    out = map_color(lut, gray(level))
+    expect out.r == out.g == out.b
+  }
+}

@@ -1,0 +1,74 @@
+// Tables and colors for the tests, and a plain model of interpolation.
+
+import random
+import ./rgb { Rgb }
+import ./tables { Table }
+
+pub type SmallSize = Int where 2 <= it <= 7
+
+pub fn rgb(r: F32, g: F32, b: F32) -> Rgb { Rgb { r, g, b } }
+pub fn gray(level: F32) -> Rgb { rgb(level, level, level) }
+
+// Returns a color in the cube, or a little outside it.
+pub fn random_color(edit rng: random.Rng) -> Rgb {
+  rgb(F32(rng.float() * 1.2 - 0.1), F32(rng.float() * 1.2 - 0.1), F32(rng.float() * 1.2 - 0.1))
+}
+
+// Returns the table that has `look(color)` at each grid point.
+pub fn table_of(size: Int, look: fn(Rgb) -> Rgb) -> Table {
+  var numbers = List<F32>()
+  last = F32(size - 1)
+  for b in 0..size {
+    for g in 0..size {
+      for r in 0..size {
+        entry = look(rgb(F32(r) / last, F32(g) / last, F32(b) / last))
+        numbers.extend([entry.r, entry.g, entry.b])
+      }
+    }
+  }
+
+  Table.new(size, numbers) catch damage { panic("{damage}") }
+}
+
+pub fn random_table(size: Int, edit rng: random.Rng) -> Table {
+  table_of(size, _ => random_color(edit rng))
+}
+
+// Returns a table whose grays are neutral, and whose other entries are anything.
+pub fn random_neutral_table(size: Int, edit rng: random.Rng) -> Table {
+  table_of(size, color => {
+    entry = random_color(edit rng)
+    if color.r == color.g == color.b { gray(entry.r) } else { entry }
+  })
+}
+
+pub fn is_near(a: Rgb, b: Rgb, margin: F32) -> Bool {
+  (a.r - b.r).abs() <= margin and (a.g - b.g).abs() <= margin and (a.b - b.b).abs() <= margin
+}
+
+// Starts at a cell's darkest corner, and walks along one axis at a time, furthest first, adding
+// the color's share of each step.
+pub fn model_color(lut: Table, color: Rgb) -> Rgb {
+  size = lut.side()
+  place = [color.r, color.g, color.b].map(channel => {
+    if channel.is_nan() { 0.0 } else { F64(channel).clamp(0.0, 1.0) * F64(size - 1) }
+  })
+
+  var corner = place.map(x => Int(x.floor()))
+  var total = entry_at(lut, corner)
+  for axis in [0, 1, 2].sorted_by(axis => place[axis].floor() - place[axis]) {
+    share = place[axis] - place[axis].floor()
+    if share == 0.0 { break }
+    before = entry_at(lut, corner)
+    corner[axis] += 1
+    after = entry_at(lut, corner)
+    for k in 0..3 { total[k] += share * (after[k] - before[k]) }
+  }
+
+  rgb(F32(total[0]), F32(total[1]), F32(total[2]))
+}
+
+fn entry_at(lut: Table, point: [Int]) -> [F64; 3] {
+  entry = lut.colors()[point[0] + lut.side() * (point[1] + lut.side() * point[2])]
+  [entry.r, entry.g, entry.b]
+}
