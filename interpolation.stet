@@ -13,6 +13,11 @@ export fn map_color(lut: Table, color: Rgb) -> Rgb {
   blend(lut, tetrahedron_around(color, lut.size))
 }
 
+// Maps each of the colors, in place.
+pub fn map_colors(lut: Table, edit colors: [Rgb]) {
+  for edit color in colors { color = map_color(lut, color) }
+}
+
 // The positions of four corners among a table's entries, from the darkest to the lightest, and the
 // share that each has in a color.
 data Tetrahedron { corners: [i32; 4], weights: [F64; 4] }

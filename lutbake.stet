@@ -4,7 +4,7 @@
 // A panic would end the grading tool, so a release has to rule them all out.
 must not panic
 
-import ./interpolation
+import ./pixels
 import ./tables
 
 pub type Table = tables.Table

@@ -20,6 +20,9 @@ namespace lutbake {
 
 using Rgb = lutbake_Rgb;
 
+// The channels of each pixel, in order.
+enum class Layout : lutbake_Layout { rgb = lutbake_Layout_rgb, rgba = lutbake_Layout_rgba };
+
 namespace detail {
 
 // Throws if a call was stopped, which would otherwise abort the process.
@@ -76,6 +79,17 @@ class Table {
       all.insert(all.end(), {colors.data[i].r, colors.data[i].g, colors.data[i].b});
     }
     return all;
+  }
+
+  // Returns what the table turns a color into. Its channels are first clamped to 0..1, and a NaN counts as 0.
+  Rgb map(Rgb color) const { return lutbake_map_color(handle(), &color); }
+
+  // Maps `count` floats of interleaved pixels in place, and leaves any alpha alone. Throws
+  // std::invalid_argument, with nothing changed, if the last pixel isn't whole.
+  void apply(float *pixels, std::size_t count, Layout layout = Layout::rgb) const {
+    lutbake_NothingOrPartialPixel ended;
+    detail::require_returned(lutbake_try_apply(nullptr, handle(), {pixels, count}, lutbake_Layout(layout), &ended));
+    if (ended.kind == lutbake_NothingOrPartialPixel_failed) throw std::invalid_argument("the last pixel isn't whole");
   }
 
  private:

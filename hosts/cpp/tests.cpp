@@ -2,6 +2,7 @@
 #include <cmath>
 #include <cstdio>
 #include <cstdlib>
+#include <thread>
 
 #include "lutbake.hpp"
 
@@ -68,8 +69,51 @@ static void a_damaged_table_is_refused_with_a_reason() {
   EXPECT(std::string(holed.what()) == "the entry at grid point (2, 1, 0) isn't finite");
 }
 
+static Rgb rotated(Rgb color) { return {color.g, color.b, color.r}; }
+
+static void pixels_are_mapped_in_place() {
+  Table table(3, numbers_of(3, rotated));
+  Rgb one = table.map({0.125f, 0.25f, 9.0f});
+  EXPECT(one.r == 0.25f && one.g == 1.0f && one.b == 0.125f);
+
+  std::vector<float> pixels = {0.125f, 0.25f, 0.75f, 7.0f, NAN, -1.0f, INFINITY, 0.5f};
+  thrown_by<std::invalid_argument>([&] { table.apply(pixels.data(), pixels.size()); });
+  EXPECT(pixels[0] == 0.125f);
+
+  table.apply(pixels.data(), pixels.size(), lutbake::Layout::rgba);
+  EXPECT(pixels == std::vector<float>({0.25f, 0.75f, 0.125f, 7.0f, 0.0f, 1.0f, 0.0f, 0.5f}));
+  table.apply(nullptr, 0);
+}
+
+static Rgb saturated(Rgb color) {
+  float gray = 0.25f * color.r + 0.625f * color.g + 0.125f * color.b;
+  auto push = [&](float channel) { return std::sqrt(gray) + 1.4f * (channel - gray); };
+  return {push(color.r), push(color.g), push(color.b)};
+}
+
+static void threads_share_a_table_and_a_4k_frame_of_grays_stays_gray() {
+  Table table(33, numbers_of(33, saturated));
+  const std::size_t count = 3840 * 2160, band = count / 4;
+  auto level = [&](std::size_t i) { return float(i) / count; };
+  std::vector<float> frame;
+  for (std::size_t i = 0; i < count; i++) frame.insert(frame.end(), 3, level(i));
+
+  std::vector<std::thread> threads;
+  for (std::size_t k = 0; k < 4; k++) {
+    threads.emplace_back([&, k] { table.apply(&frame[3 * band * k], 3 * band); });
+  }
+  for (std::thread &thread : threads) thread.join();
+
+  for (std::size_t i = 0; i < count; i++) {
+    float wanted = table.map({level(i), level(i), level(i)}).r;
+    EXPECT(frame[3 * i] == wanted && frame[3 * i + 1] == wanted && frame[3 * i + 2] == wanted);
+  }
+}
+
 int main() {
   a_table_keeps_its_own_copy_of_the_numbers();
   a_damaged_table_is_refused_with_a_reason();
+  pixels_are_mapped_in_place();
+  threads_share_a_table_and_a_4k_frame_of_grays_stays_gray();
   std::puts("The C++ tests passed.");
 }
