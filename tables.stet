@@ -67,6 +67,13 @@ export fn Table.new(size: Int, numbers: [F32]) -> Table fails Damage {
   Table { size: side, entries }
 }
 
+// Makes a table of colors that the library has worked out itself.
+pub fn Table.of_colors(size: TableSize, take entries: List<Rgb>) -> Table {
+  proved require entries.size == size * size * size, every entry in entries { entry.is_finite() }
+
+  Table { size, entries }
+}
+
 // Returns the number of points on a side.
 export fn Table.side(self) -> Int { @size }
 
