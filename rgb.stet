@@ -2,3 +2,9 @@
 pub data Rgb { r: F32, g: F32, b: F32 }
 
 pub fn Rgb.is_finite(self) -> Bool { @r.is_finite() and @g.is_finite() and @b.is_finite() }
+
+// Returns the most that any one channel differs by. This assumes nothing about the encoding, and
+// sees values outside 0 to 1 as well as any others.
+pub inline fn difference(a: Rgb, b: Rgb) -> F64 {
+  max(max((F64(a.r) - b.r).abs(), (F64(a.g) - b.g).abs()), (F64(a.b) - b.b).abs())
+}
