@@ -4,6 +4,7 @@
 // A panic would end the grading tool, so a release has to rule them all out.
 must not panic
 
+import ./baking
 import ./pixels
 import ./tables
 

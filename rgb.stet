@@ -1,6 +1,10 @@
 // A color, in whatever encoding the tables at hand use.
 pub data Rgb { r: F32, g: F32, b: F32 }
 
+pub Rgb is Shown {
+  fn text(self) -> Text { "({@r}, {@g}, {@b})" }
+}
+
 pub fn Rgb.is_finite(self) -> Bool { @r.is_finite() and @g.is_finite() and @b.is_finite() }
 
 // Returns the most that any one channel differs by. This assumes nothing about the encoding, and

@@ -1,0 +1,88 @@
+import random
+import ./interpolation { map_color }
+import ./rgb as measuring { difference }
+import ./samples { gray, is_near, model_color, random_color, random_neutral_table, rgb, table_of }
+
+// A table of n points misses x * x by 1 / (2n - 2)^2, in the middle of each cell.
+fn squared() -> Table {
+  table_of(17, color => rgb(color.r * color.r, color.g, color.b))
+}
+
+test "the smallest size that's good enough is chosen" {
+  (tolerance, size) = each((0.25, 2), (0.2499, 3), (0.0625, 3), (0.0624, 5), (0.004, 9), (0.0, 17))
+  baked = bake([squared()], [17, 3, 9, 2, 5, 3], tolerance)
+  expect baked.lut.side() == size
+  expect baked.worst.difference <= tolerance
+}
+
+test "a size that isn't allowed isn't used, however good" {
+  expect bake([table_of(2, color => color)], [9, 6], 1e-6).lut.side() == 6
+}
+
+test "a small size is found even if larger ones fail" {
+  // Only an odd size has a grid point on the corner at one half.
+  peaked = table_of(3, color => gray(if color.g == 0.5 { 1.0 } else { 0.0 }))
+  expect bake([peaked], [2, 3, 4, 6, 8], 0.001).lut.side() == 3
+  expect bake([peaked], [2, 4, 6, 8], 0.001) fails :no_size_is_enough(Miss { size: 8, .. })
+}
+
+test "when no size is good enough, the worst color is reported" {
+  // This dent is wider than the deeper one, so a search that gave up early would report it.
+  dented = table_of(9, color => {
+    gray(
+      if color == rgb(0.875, 0.125, 0.625) { 0.75 } else if color.g == 0.75 { 0.25 } else { 0.0 }
+    )
+  })
+
+  _ = bake([dented], [3, 2], 0.01) catch failure {
+    :no_size_is_enough(miss) = failure else panic("{failure}")
+    expect miss.size == 3
+    expect (miss.worst.from_stack, miss.worst.from_table) == (gray(0.75), gray(0.0))
+    expect failure.message()
+      == "no allowed size is good enough: at size 3, the color (0.875, 0.125, 0.625) is off by 0.75"
+
+    return
+  }
+
+  panic("it was baked")
+}
+
+test "bad arguments are refused" {
+  stack = [squared()]
+  expect bake([], [2], 1.0) fails :empty_stack
+  expect bake(stack, [], 1.0) fails :no_sizes
+  for size in [Int.min_value(), 0, 1, 257, Int.max_value()] {
+    expect bake(stack, [2, size, 3], 1.0) fails BakeFailure.bad_size(size)
+  }
+
+  for tolerance in [-1e-9, F64.nan(), -F64.infinity()] {
+    expect bake(stack, [2], tolerance) fails :bad_tolerance(_)
+  }
+}
+
+test "the largest entries don't overflow the difference" {
+  wild = table_of(3, color => gray(if color.r == 0.5 { F32.max_value() } else { -F32.max_value() }))
+  expect bake([wild], [2], 1e38) fails :no_size_is_enough(_)
+  expect bake([wild], [2], F64.infinity()).worst.difference == 2.0 * F64(F32.max_value())
+}
+
+test "a baked table keeps the look on other colors, and its grays stay gray" {
+  var rng = random.new(each(1, 2, 3))
+  (camera, look) = (squared(), random_neutral_table(3, edit rng))
+  baked = bake([camera, look], [2, 3, 5, 9, 17], 0.15)
+  neutral = bake([look, look], [4], F64.infinity())
+  for _ in 0..2000 {
+    color = random_color(edit rng)
+    expect is_near(
+      model_color(baked.lut, color),
+      model_color(look, model_color(camera, color)),
+      0.15,
+    )
+    out = map_color(neutral.lut, gray(color.r))
+    expect out.r == out.g == out.b
+  }
+
+  at = baked.worst.color
+  stack_color = map_color(look, map_color(camera, at))
+  expect baked.worst.difference == difference(stack_color, map_color(baked.lut, at))
+}
