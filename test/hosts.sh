@@ -1,5 +1,5 @@
 #!/bin/sh
-# Builds the library for C++, and runs the C++ tests on it. It runs in the package's folder.
+# Builds the library for C++, and runs the C++ tests and the demo on it. It runs in the package's folder.
 set -eu
 
 stet build --lib c lutbake.stet -o dist/c
@@ -13,3 +13,6 @@ build() {
 
 build tests
 dist/tests
+
+build demo
+dist/demo

@@ -19,6 +19,7 @@
 namespace lutbake {
 
 using Rgb = lutbake_Rgb;
+using Comparison = lutbake_Comparison;
 
 // The channels of each pixel, in order.
 enum class Layout : lutbake_Layout { rgb = lutbake_Layout_rgb, rgba = lutbake_Layout_rgba };
@@ -49,6 +50,17 @@ struct DamagedTable : std::runtime_error {
 
   lutbake_Damage damage;
 };
+
+// No allowed size was good enough. `worst` is the color on which the largest of them does worst.
+struct NoSizeIsEnough : std::runtime_error {
+  NoSizeIsEnough(const std::string &message, const lutbake_Miss &miss)
+      : std::runtime_error(message), size(miss.size), worst(miss.worst) {}
+
+  std::int64_t size;
+  Comparison worst;
+};
+
+struct Baked;
 
 class Table {
  public:
@@ -93,6 +105,10 @@ class Table {
   }
 
  private:
+  friend Baked bake(const std::vector<Table> &, const std::vector<std::int64_t> &, double);
+
+  explicit Table(lutbake_Table made) : owner_(adopt(made)) {}
+
   struct Owner {
     explicit Owner(lutbake_Table made) : handle(made) {}
     Owner(const Owner &) = delete;
@@ -114,5 +130,29 @@ class Table {
 
   std::shared_ptr<const Owner> owner_;
 };
+
+// A table that's within the tolerance, and the checked color on which it does worst.
+struct Baked {
+  Table table;
+  Comparison worst;
+};
+
+// Returns the smallest table, of the allowed `sizes`, on which no channel of any checked color is more
+// than `tolerance` from what the stack gives. The stack's first table applies first.
+// Throws NoSizeIsEnough, or std::invalid_argument if an argument makes no sense.
+inline Baked bake(const std::vector<Table> &stack, const std::vector<std::int64_t> &sizes, double tolerance) {
+  // The library reads the handles side by side. These only lend them, so they aren't dropped.
+  std::vector<lutbake_Table> lent;
+  for (const Table &table : stack) lent.push_back(*table.handle());
+
+  lutbake_BakedOrBakeFailure ended;
+  detail::require_returned(
+      lutbake_try_bake(nullptr, {lent.data(), lent.size()}, {sizes.data(), sizes.size()}, tolerance, &ended));
+  if (ended.kind == lutbake_BakedOrBakeFailure_ok) return {Table(ended.ok.lut), ended.ok.worst};
+
+  std::string message = detail::message_of(lutbake_try_BakeFailure_message, ended.failed);
+  if (ended.failed.kind != lutbake_BakeFailure_no_size_is_enough) throw std::invalid_argument(message);
+  throw NoSizeIsEnough(message, ended.failed.no_size_is_enough);
+}
 
 }  // namespace lutbake

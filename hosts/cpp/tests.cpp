@@ -110,10 +110,36 @@ static void threads_share_a_table_and_a_4k_frame_of_grays_stays_gray() {
   }
 }
 
+static Rgb red_squared(Rgb color) { return {color.r * color.r, color.g, color.b}; }
+
+static void a_stack_is_baked_in_order_and_outlived() {
+  lutbake::Baked baked = [] {
+    Table first(17, numbers_of(17, red_squared)), second(2, numbers_of(2, rotated));
+    return lutbake::bake({first, second}, {33, 9, 2, 5}, 0.02);
+  }();
+  EXPECT(baked.table.size() == 5 && baked.worst.difference == 1.0 / 64);
+  EXPECT(baked.table.numbers() == numbers_of(5, [](Rgb color) { return rotated(red_squared(color)); }));
+}
+
+static void a_bake_that_fails_says_why() {
+  Table table(17, numbers_of(17, red_squared));
+  auto miss = thrown_by<lutbake::NoSizeIsEnough>([&] { lutbake::bake({table}, {2}, 0.2); });
+  EXPECT(miss.size == 2 && miss.worst.difference == 0.25 && miss.worst.color.r == 0.5f);
+  EXPECT(miss.worst.from_stack.r == 0.25f && miss.worst.from_table.r == 0.5f);
+
+  auto refusal = [](auto call) { return std::string(thrown_by<std::invalid_argument>(call).what()); };
+  EXPECT(refusal([&] { lutbake::bake({}, {2}, 0.1); }) == "the stack has no tables");
+  EXPECT(refusal([&] { lutbake::bake({table}, {}, 0.1); }) == "no sizes are allowed");
+  EXPECT(refusal([&] { lutbake::bake({table}, {300}, 0.1); }) == "a table has 2 to 256 points on a side, not 300");
+  EXPECT(refusal([&] { lutbake::bake({table}, {2}, NAN); }) == "the tolerance has to be 0 or more, not NaN");
+}
+
 int main() {
   a_table_keeps_its_own_copy_of_the_numbers();
   a_damaged_table_is_refused_with_a_reason();
   pixels_are_mapped_in_place();
   threads_share_a_table_and_a_4k_frame_of_grays_stays_gray();
+  a_stack_is_baked_in_order_and_outlived();
+  a_bake_that_fails_says_why();
   std::puts("The C++ tests passed.");
 }
