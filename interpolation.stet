@@ -13,9 +13,37 @@ export fn map_color(lut: Table, color: Rgb) -> Rgb {
   blend(lut, tetrahedron_around(color, lut.size))
 }
 
-// Maps each of the colors, in place.
-pub fn map_colors(lut: Table, edit colors: [Rgb]) {
-  for edit color in colors { color = map_color(lut, color) }
+const lanes = 8
+
+// Maps each of the colors in place, exactly as `map_color` would. It finds several colors'
+// tetrahedra at once, one in each lane of a vector, and then blends each color's channels at once.
+pub simd fn map_colors(lut: Table, edit colors: [Rgb]) {
+  var reds = [F32(0); lanes], greens = [F32(0); lanes], blues = [F32(0); lanes]
+  var corners = [[i32(0); lanes]; 4], weights = [[0.0; lanes]; 4]
+  var done: Size = 0
+  while done + lanes <= colors.size {
+    for k in 0..lanes {
+      (reds[k], greens[k], blues[k]) = (colors[done + k].r, colors[done + k].g, colors[done + k].b)
+    }
+
+    for k in 0..lanes {
+      around = tetrahedron_around(Rgb { r: reds[k], g: greens[k], b: blues[k] }, lut.size)
+      for c in 0..4 {
+        (corners[c][k], weights[c][k]) = (around.corners[c], around.weights[c])
+      }
+    }
+
+    for k in 0..lanes {
+      colors[done + k] = blend(lut, Tetrahedron {
+        corners: [corners[0][k], corners[1][k], corners[2][k], corners[3][k]],
+        weights: [weights[0][k], weights[1][k], weights[2][k], weights[3][k]],
+      })
+    }
+
+    done += lanes
+  }
+
+  for i in done..colors.size { colors[i] = map_color(lut, colors[i]) }
 }
 
 // The positions of four corners among a table's entries, from the darkest to the lightest, and the
@@ -60,11 +88,12 @@ inline fn locate(channel: F32, size: TableSize) -> (i32, F64) {
 inline fn blend(lut: Table, around: Tetrahedron) -> Rgb {
   (at, w) = (around.corners, around.weights)
   (a, b, c, d) = (lut.entries[at[0]], lut.entries[at[1]], lut.entries[at[2]], lut.entries[at[3]])
-  Rgb {
-    r: F32(w[0] * a.r + w[1] * b.r + w[2] * c.r + w[3] * d.r),
-    g: F32(w[0] * a.g + w[1] * b.g + w[2] * c.g + w[3] * d.g),
-    b: F32(w[0] * a.b + w[1] * b.b + w[2] * c.b + w[3] * d.b),
+  var sums = [F32(0); 4]
+  for k in 0..4 {
+    sums[k] = F32(w[0] * a[k] + w[1] * b[k] + w[2] * c[k] + w[3] * d[k])
   }
+
+  tables.color_of(sums)
 }
 
 // Unlike `max` and `min`, these don't look for NaNs, so each is one instruction.

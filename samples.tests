@@ -69,6 +69,6 @@ pub fn model_color(lut: Table, color: Rgb) -> Rgb {
 }
 
 fn entry_at(lut: Table, point: [Int]) -> [F64; 3] {
-  entry = lut.colors()[point[0] + lut.side() * (point[1] + lut.side() * point[2])]
-  [entry.r, entry.g, entry.b]
+  entry = lut.entries[point[0] + lut.side() * (point[1] + lut.side() * point[2])]
+  [entry[0], entry[1], entry[2]]
 }

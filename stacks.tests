@@ -17,7 +17,9 @@ test "each entry is the stack's color at its grid point" (size: SmallSize, seed:
   wanted = table_of(size, color => model_color(look, model_color(camera, color)))
   flat = flatten([camera, look], size)
   expect flat.side() == size
-  for i, entry in flat.colors() { expect is_near(entry, wanted.colors()[i], 1e-6) }
+  for i, entry in flat.colors() {
+    expect is_near(entry, tables.color_of(wanted.entries[i]), 1e-6)
+  }
 }
 
 test "grays stay gray through a flattened neutral stack" (size: SmallSize, seed: Int) {

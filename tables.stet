@@ -8,10 +8,15 @@ export const max_size = 256
 
 pub type TableSize = Int where min_size <= it <= max_size
 
+// A color's red, green and blue, and a zero that pads it to the size of a vector.
+pub type Entry = [F32; 4]
+
 // A table that has passed the check. It maps each color of the cube from 0 to 1 to another color.
-pub type Table { pub readonly size: TableSize, pub readonly entries: List<Rgb> }
+pub type Table { pub readonly size: TableSize, pub readonly entries: List<Entry> }
   where entries.size == size * size * size
-  claim every entry in @entries { entry.is_finite() }
+  claim every entry in @entries { color_of(entry).is_finite() }
+
+pub inline fn color_of(entry: Entry) -> Rgb { Rgb { r: entry[0], g: entry[1], b: entry[2] } }
 
 pub data WrongCount { expected: Int, found: Int }
 
@@ -44,7 +49,11 @@ export fn Table.new(size: Int, numbers: [F32]) -> Table fails Damage {
 
   claim if succeeds {
     result.size == size and every i, entry in result.entries {
-      identical(entry, Rgb { r: numbers[3 * i], g: numbers[3 * i + 1], b: numbers[3 * i + 2] })
+      identical(color_of(entry), Rgb {
+        r: numbers[3 * i],
+        g: numbers[3 * i + 1],
+        b: numbers[3 * i + 2],
+      })
     }
   }
 
@@ -60,22 +69,20 @@ export fn Table.new(size: Int, numbers: [F32]) -> Table fails Damage {
     fail :not_finite(BadNumber { position, red, green, blue })
   }
 
-  entries = List.filled_by(count, i => {
-    Rgb { r: numbers[3 * i], g: numbers[3 * i + 1], b: numbers[3 * i + 2] }
-  })
-
+  entries =
+    List.filled_by(count, i => [numbers[3 * i], numbers[3 * i + 1], numbers[3 * i + 2], 0.0])
   Table { size: side, entries }
 }
 
 // Makes a table of colors that the library has worked out itself.
-pub fn Table.of_colors(size: TableSize, take entries: List<Rgb>) -> Table {
-  proved require entries.size == size * size * size, every entry in entries { entry.is_finite() }
+pub fn Table.of_colors(size: TableSize, colors: [Rgb]) -> Table {
+  proved require colors.size == size * size * size, every color in colors { color.is_finite() }
 
-  Table { size, entries }
+  Table { size, entries: colors.map(color => [color.r, color.g, color.b, 0.0]) }
 }
 
 // Returns the number of points on a side.
 export fn Table.side(self) -> Int { @size }
 
 // Returns the color at each grid point, with red changing fastest and blue slowest.
-export fn Table.colors(self) -> [Rgb] { @entries }
+export fn Table.colors(self) -> List<Rgb> { @entries.map(entry => color_of(entry)) }

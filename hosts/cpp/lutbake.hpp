@@ -84,7 +84,9 @@ class Table {
 
   // The table's numbers, in the order that the constructor takes them.
   std::vector<float> numbers() const {
-    lutbake_RgbSlice colors = lutbake_Table_colors(handle());
+    lutbake_RgbList colors;
+    detail::require_returned(lutbake_try_Table_colors(nullptr, handle(), &colors));
+    std::unique_ptr<lutbake_RgbList, void (*)(lutbake_RgbList *)> owner(&colors, lutbake_drop_RgbList);
     std::vector<float> all;
     all.reserve(3 * colors.size);
     for (std::size_t i = 0; i < colors.size; i++) {
