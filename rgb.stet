@@ -6,6 +6,7 @@ pub Rgb is Shown {
 }
 
 pub fn Rgb.is_finite(self) -> Bool { @r.is_finite() and @g.is_finite() and @b.is_finite() }
+pub spec fn Rgb.is_gray(self) -> Bool { @r == @g and @g == @b }
 
 // Returns the most that any one channel differs by. This assumes nothing about the encoding, and
 // sees values outside 0 to 1 as well as any others.

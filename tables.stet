@@ -18,6 +18,13 @@ pub type Table { pub readonly size: TableSize, pub readonly entries: List<Entry>
 
 pub inline fn color_of(entry: Entry) -> Rgb { Rgb { r: entry[0], g: entry[1], b: entry[2] } }
 
+// Whether each grid point from black to white holds a gray.
+pub spec fn Table.has_neutral_grays(self) -> Bool {
+  every i in 0..@size { color_of(@entries[gray_position(@size, i)]).is_gray() }
+}
+
+pub spec fn gray_position(size: Int, i: Int) -> Int { i + i * size + i * size * size }
+
 pub data WrongCount { expected: Int, found: Int }
 
 // A number's position among those that were passed, and the grid point that it belongs to.
