@@ -36,6 +36,18 @@ pub inline fn ColorSet.color(self, i: Size) -> Rgb {
   }
 }
 
+pub proof fn diagonal_is_gray(size: GridSize, i: Size) {
+  require i < size
+
+  claim 0 <= tables.gray_position(size, i) < size * size * size
+  claim ColorSet.grid(size).color(tables.gray_position(size, i)).is_gray()
+
+  at = tables.gray_position(size, i)
+  prove at % size == i and at / size == i + i * size
+  prove at / size % size == i and at / size / size == i
+  prove level(i, size).is_finite()
+}
+
 // Returns one of `count` evenly spaced levels from 0 to 1.
 fn level(i: Size, count: Size) -> F32 { F32(i) / F32(count - 1) }
 

@@ -1,6 +1,6 @@
 // Applies a table to the tool's pixels.
 
-import ./interpolation { map_colors }
+import ./interpolation { map_color, map_colors }
 import ./rgb { Rgb }
 import ./tables { Table }
 
@@ -15,27 +15,68 @@ const batch_size = 256
 
 // Maps interleaved pixels in place, as `map_color` would, and leaves any alpha alone.
 export fn apply(lut: Table, edit numbers: [F32], layout: Layout) fails PartialPixel {
+  spec width = if layout is :rgb { 3 } else { 4 }
+
+  claim fails == (numbers.size % width != 0)
+  claim if fails { identical(numbers, old numbers) }
+  claim if succeeds {
+    is_applied(lut, old numbers, numbers, width, numbers.size / width)
+  }
+
   match layout {
     :rgb => apply_interleaved<3>(lut, edit numbers)
     :rgba => apply_interleaved<4>(lut, edit numbers)
   }
 }
 
+// Whether the first `done` pixels have been mapped, and nothing else has changed.
+spec fn is_applied(lut: Table, before: [F32], after: [F32], width: Int, done: Int) -> Bool {
+  3 <= width <= 4 and before.size == after.size and every i in 0..after.size / width {
+    was = pixel(before, i * width)
+    identical(pixel(after, i * width), if i < done { map_color(lut, was) } else { was })
+      and (width == 3 or identical(after[i * width + 3], before[i * width + 3]))
+  }
+}
+
+spec fn pixel(numbers: [F32], at: Int) -> Rgb {
+  Rgb {
+    r: numbers.get(at) else 0.0,
+    g: numbers.get(at + 1) else 0.0,
+    b: numbers.get(at + 2) else 0.0,
+  }
+}
+
 fn apply_interleaved<width>(lut: Table, edit numbers: [F32]) {
+  claim fails == (numbers.size % width != 0)
+  claim if fails { identical(numbers, old numbers) }
+  claim if succeeds {
+    is_applied(lut, old numbers, numbers, width, numbers.size / width)
+  }
+
   if numbers.size % width != 0 { fail PartialPixel { extra_numbers: numbers.size % width } }
 
   var batch = [Rgb { r: 0.0, g: 0.0, b: 0.0 }; batch_size]
   var done: Size = 0
   total = numbers.size / width
   while done < total {
+    invariant done <= total and is_applied(lut, old numbers, numbers, width, done)
+
     count = min(batch_size, total - done)
     for i in 0..count {
+      invariant every j in 0..i { identical(batch[j], pixel(old numbers, (done + j) * width)) }
+
       at = (done + i) * width
       batch[i] = Rgb { r: numbers[at], g: numbers[at + 1], b: numbers[at + 2] }
     }
 
     map_colors(lut, edit batch[..count])
+    prove every j in 0..count {
+      identical(batch[j], map_color(lut, pixel(old numbers, (done + j) * width)))
+    }
+
     for i in 0..count {
+      invariant is_applied(lut, old numbers, numbers, width, done + i)
+
       at = (done + i) * width
       (numbers[at], numbers[at + 1], numbers[at + 2]) = (batch[i].r, batch[i].g, batch[i].b)
     }

@@ -1,17 +1,51 @@
 // A stack is a list of tables, which a color goes through from the first to the last.
 
 import ./color_sets { ColorSet }
-import ./interpolation { map_colors }
+import ./interpolation { map_color, map_colors }
 import ./rgb { Rgb }
 import ./tables { Table, TableSize }
 
+// The color that comes out when the tables are applied one after another.
+pub spec fn through(stack: [Table], color: Rgb) -> Rgb {
+  claim if stack.size > 0 { result.is_finite() }
+  claim if color.is_gray() and has_neutral_grays(stack) { result.is_gray() }
+
+  last = stack.last() else return color
+  map_color(last, through(stack[..stack.size - 1], color))
+}
+
+pub spec fn has_neutral_grays(stack: [Table]) -> Bool {
+  every lut in stack { lut.has_neutral_grays() }
+}
+
 // Maps each of the colors through the whole stack, in place.
 pub fn map_through(stack: [Table], edit colors: [Rgb]) {
-  for lut in stack { map_colors(lut, edit colors) }
+  claim every i, color in colors { identical(color, through(stack, (old colors)[i])) }
+
+  for done, lut in stack {
+    invariant every i, color in colors { identical(color, through(stack[..done], (old colors)[i])) }
+
+    map_colors(lut, edit colors)
+  }
 }
 
 // Returns the table that has the stack's color at each of its grid points.
 pub fn flatten(stack: [Table], size: TableSize) -> Table {
+  proved require stack.size > 0
+
+  claim result.size == size
+  claim every i, entry in result.entries {
+    identical(tables.color_of(entry), through(stack, ColorSet.grid(size).color(i)))
+  }
+
+  claim if has_neutral_grays(stack) { result.has_neutral_grays() } by {
+    prove every i in 0..size {
+      ColorSet.grid(size).color(tables.gray_position(size, i)).is_gray()
+    } by {
+      color_sets.diagonal_is_gray(size, i)
+    }
+  }
+
   grid = ColorSet.grid(size)
   var entries = List.filled_by(grid.count(), i => grid.color(i))
   map_through(stack, edit entries)
