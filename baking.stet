@@ -1,7 +1,7 @@
 // Bakes a stack into the smallest table that keeps its look.
 
-import ./comparing { Comparison, worst_color }
-import ./stacks { flatten }
+import ./comparing { Comparison, is_genuine, keeps_look, worst_color }
+import ./stacks { flatten, has_neutral_grays }
 import ./tables { Table, TableSize }
 
 // A table that's within the tolerance, and the checked color on which it does worst.
@@ -40,6 +40,35 @@ export fn BakeFailure.message(self) -> Text {
 // more than `tolerance` from what the stack gives. The stack's first table applies first, and the
 // sizes may be in any order.
 export fn bake(stack: [Table], sizes: [Int], tolerance: F64) -> Baked fails BakeFailure {
+  spec makes_sense = stack.size > 0
+    and tolerance >= 0.0
+    and sizes.size > 0
+    and every size in sizes { 2 <= size <= 256 }
+
+  // It succeeds exactly when an allowed size is good enough, and then no smaller one is.
+  claim succeeds == (makes_sense and any size in sizes { is_enough(stack, size, tolerance) })
+  claim if succeeds {
+    sizes.has(result.lut.size) and keeps_look(stack, result.lut, tolerance)
+  }
+
+  claim if succeeds {
+    every size in sizes {
+      if size < result.lut.size { not is_enough(stack, size, tolerance) }
+    }
+  }
+
+  claim if succeeds and has_neutral_grays(stack) { result.lut.has_neutral_grays() }
+
+  // The color that it reports is the worst.
+  claim if succeeds { is_worst(stack, result.lut, result.worst) }
+  claim if makes_sense { succeeds or fails :no_size_is_enough(_) }
+  claim if fails :no_size_is_enough(miss) {
+    stack.size > 0
+      and sizes.max() == miss.size
+      and miss.worst.difference > tolerance
+      and is_worst(stack, flatten(stack, miss.size), miss.worst)
+  }
+
   if stack.is_empty() { fail :empty_stack }
   if tolerance.is_nan() or tolerance < 0.0 { fail :bad_tolerance(tolerance) }
   largest = largest_of(sizes)
@@ -47,24 +76,48 @@ export fn bake(stack: [Table], sizes: [Int], tolerance: F64) -> Baked fails Bake
   // A larger table can be worse, if its grid misses a corner in the look that a smaller one's hits.
   // So the sizes are tried in order, and not by a binary search.
   for size in tables.min_size..largest {
+    invariant every smaller in sizes {
+      if smaller < size { not is_enough(stack, smaller, tolerance) }
+    }
+
     if not sizes.has(size) { continue }
     lut = flatten(stack, size)
     worst = worst_color(stack, lut, give_up_over: tolerance)
+    prove (worst.difference <= tolerance) == is_enough(stack, size, tolerance)
     if worst.difference <= tolerance { return Baked { lut, worst } }
   }
 
   // This one is checked to the end, since its worst color is reported either way.
   lut = flatten(stack, largest)
   worst = worst_color(stack, lut, give_up_over: F64.infinity())
+  prove (worst.difference <= tolerance) == is_enough(stack, largest, tolerance)
   if worst.difference <= tolerance { return Baked { lut, worst } }
   fail :no_size_is_enough(Miss { size: largest, worst })
 }
 
+spec fn is_enough(stack: [Table], size: Int, tolerance: F64) -> Bool {
+  stack.size > 0 and 2 <= size <= 256 and keeps_look(stack, flatten(stack, size), tolerance)
+}
+
+spec fn is_worst(stack: [Table], lut: Table, worst: Comparison) -> Bool {
+  is_genuine(stack, lut, worst) and keeps_look(stack, lut, worst.difference)
+}
+
 // Checks the allowed sizes, and returns the largest.
 fn largest_of(sizes: [Int]) -> TableSize fails BakeFailure {
+  claim succeeds == (sizes.size > 0 and every size in sizes { 2 <= size <= 256 })
+  claim if succeeds {
+    sizes.has(result) and every size in sizes { size <= result }
+  }
+
+  claim never fails :no_size_is_enough(_)
+
   if sizes.is_empty() { fail :no_sizes }
   var largest: TableSize = tables.min_size
-  for size in sizes {
+  for done, size in sizes {
+    invariant if done == 0 { largest == 2 } else { sizes.has(largest) }
+    invariant every earlier in sizes[..done] { 2 <= earlier <= largest }
+
     largest = max(largest, TableSize.of(size) else fail :bad_size(size))
   }
 

@@ -1,9 +1,9 @@
 // Finds the color on which one table strays furthest from a stack.
 
 import ./color_sets { ColorSet }
-import ./interpolation { map_colors }
+import ./interpolation { map_color, map_colors }
 import ./rgb { Rgb, difference }
-import ./stacks { map_through }
+import ./stacks { map_through, through }
 import ./tables { Table, TableSize }
 
 // What the stack and the single table each make of one color, and the most that a channel differs.
@@ -16,9 +16,45 @@ pub data Comparison { color: Rgb, from_stack: Rgb, from_table: Rgb, difference: 
 //   strays furthest from a smooth look.
 // - The grid points of each table in the stack, which is where a look has its sharp corners.
 pub fn checked_colors(stack: [Table], size: TableSize) -> List<ColorSet> {
+  claim result.has(:scattered) and result.has(:grays) and result.has(:grid(2 * size - 1))
+  claim every lut in stack { result.has(:grid(lut.size)) }
+
   var sets: List<ColorSet> = [:scattered, :grays, :grid(2 * size - 1)]
   for lut in stack { sets.push_unique(:grid(lut.size)) }
   sets
+}
+
+pub spec fn comparison_at(stack: [Table], lut: Table, color: Rgb) -> Comparison {
+  (from_stack, from_table) = (through(stack, color), map_color(lut, color))
+  Comparison { color, from_stack, from_table, difference: difference(from_stack, from_table) }
+}
+
+// Whether the table is within `limit` of the stack on every checked color.
+pub spec fn keeps_look(stack: [Table], lut: Table, limit: F64) -> Bool {
+  every set in checked_colors(stack, lut.size) { is_within(stack, lut, set, 0, set.count(), limit) }
+}
+
+// The same, for a part of one set.
+spec fn is_within(
+  stack: [Table],
+  lut: Table,
+  set: ColorSet,
+  from: Int,
+  to: Int,
+  limit: F64,
+) -> Bool {
+  every i in 0..set.count() {
+    if from <= i < to { comparison_at(stack, lut, set.color(i)).difference <= limit }
+  }
+}
+
+// Whether a comparison is that of a checked color, and all its numbers are right.
+pub spec fn is_genuine(stack: [Table], lut: Table, found: Comparison) -> Bool {
+  any set in checked_colors(stack, lut.size) { is_from(stack, lut, set, found) }
+}
+
+spec fn is_from(stack: [Table], lut: Table, set: ColorSet, found: Comparison) -> Bool {
+  any i in 0..set.count() { identical(found, comparison_at(stack, lut, set.color(i))) }
 }
 
 // This many colors are compared at a time, so that they stay in the processor's nearest cache.
@@ -27,34 +63,81 @@ const batch_size = 256
 // Returns the checked color with the largest difference. To save time, it may instead return any
 // whose difference is over `give_up_over`.
 pub fn worst_color(stack: [Table], lut: Table, give_up_over: F64) -> Comparison {
+  proved require stack.size > 0
+
+  claim result.difference >= 0.0 and is_genuine(stack, lut, result)
+  claim result.difference > give_up_over or keeps_look(stack, lut, result.difference)
+
+  sets = checked_colors(stack, lut.size)
   var worst = worst_in_batch(stack, lut, :grays, 0)
-  for set in checked_colors(stack, lut.size) {
-    var start: Size = 0
-    while start < set.count() {
-      found = worst_in_batch(stack, lut, set, start)
-      if found.difference > give_up_over { return found }
-      if found.difference > worst.difference { worst = found }
-      start += batch_size
+  for done, set in sets {
+    invariant worst.difference >= 0.0 and is_genuine(stack, lut, worst)
+    invariant every earlier in sets[..done] {
+      is_within(stack, lut, earlier, 0, earlier.count(), worst.difference)
     }
+
+    found = worst_in_set(stack, lut, set, give_up_over)
+    if found.difference > give_up_over { return found }
+    if found.difference > worst.difference { worst = found }
+  }
+
+  worst
+}
+
+fn worst_in_set(stack: [Table], lut: Table, set: ColorSet, give_up_over: F64) -> Comparison {
+  proved require stack.size > 0
+
+  claim result.difference >= 0.0 and is_from(stack, lut, set, result)
+  claim result.difference > give_up_over
+    or is_within(stack, lut, set, 0, set.count(), result.difference)
+
+  var worst = worst_in_batch(stack, lut, set, 0), start: Size = batch_size
+  while start < set.count() and not (worst.difference > give_up_over) {
+    invariant worst.difference >= 0.0 and is_from(stack, lut, set, worst)
+    invariant is_within(stack, lut, set, 0, start, worst.difference)
+
+    found = worst_in_batch(stack, lut, set, start)
+    if found.difference > worst.difference { worst = found }
+    start += batch_size
   }
 
   worst
 }
 
 fn worst_in_batch(stack: [Table], lut: Table, set: ColorSet, start: Size) -> Comparison {
-  proved require start < set.count()
+  proved require stack.size > 0, start < set.count()
+
+  claim result.difference >= 0.0 and is_from(stack, lut, set, result)
+  claim is_within(stack, lut, set, start, start + batch_size, result.difference)
 
   colors = List.filled_by(min(batch_size, set.count() - start), i => set.color(start + i))
   var from_stack = copy colors, from_table = copy colors
   map_through(stack, edit from_stack)
   map_colors(lut, edit from_table)
 
+  prove every j in 0..colors.size {
+    identical(from_stack[j], through(stack, set.color(start + j)))
+      and identical(from_table[j], map_color(lut, set.color(start + j)))
+  }
+
+  prove every j in 0..colors.size { difference(from_stack[j], from_table[j]) >= 0.0 }
   var at: Size = 0, most = difference(from_stack[0], from_table[0])
   for i in 1..colors.size {
+    invariant at < colors.size and identical(most, difference(from_stack[at], from_table[at]))
+    invariant every j in 0..i { difference(from_stack[j], from_table[j]) <= most }
+
     found = difference(from_stack[i], from_table[i])
     if found > most { (at, most) = (i, found) }
   }
 
+  prove every i in start..start + colors.size {
+    identical(
+      comparison_at(stack, lut, set.color(i)).difference,
+      difference(from_stack[i - start], from_table[i - start]),
+    )
+  }
+
+  prove identical(comparison_at(stack, lut, set.color(start + at)).difference, most)
   Comparison {
     color: colors[at],
     from_stack: from_stack[at],

@@ -8,8 +8,19 @@ pub Rgb is Shown {
 pub fn Rgb.is_finite(self) -> Bool { @r.is_finite() and @g.is_finite() and @b.is_finite() }
 pub spec fn Rgb.is_gray(self) -> Bool { @r == @g and @g == @b }
 
+pub spec fn are_within(a: Rgb, b: Rgb, limit: F64) -> Bool {
+  (F64(a.r) - F64(b.r)).abs() <= limit
+    and (F64(a.g) - F64(b.g)).abs() <= limit
+    and (F64(a.b) - F64(b.b)).abs() <= limit
+}
+
 // Returns the most that any one channel differs by. This assumes nothing about the encoding, and
 // sees values outside 0 to 1 as well as any others.
 pub inline fn difference(a: Rgb, b: Rgb) -> F64 {
+  claim if a.is_finite() and b.is_finite() { result >= 0.0 }
+  claim if a.is_finite() and b.is_finite() {
+    every limit: F64 { (result <= limit) == are_within(a, b, limit) }
+  }
+
   max(max((F64(a.r) - b.r).abs(), (F64(a.g) - b.g).abs()), (F64(a.b) - b.b).abs())
 }
