@@ -23,3 +23,10 @@ test "giving up early still returns a color that's over the limit" {
   squared = table_of(9, color => gray(color.g * color.g))
   expect 0.1 < worst_color([squared], flatten([squared], 2), 0.1).difference <= 0.25
 }
+
+test "the middles of a cell, of its faces and of its edges are checked" {
+  (r, g, b) = (F32(each(2, 3)) / 6.0, F32(each(0, 1)) / 6.0, F32(each(5, 6)) / 6.0)
+  expect checked_colors([], 4).any(set => {
+    set is :grid(_) and List.filled_by(set.count(), i => set.color(i)).has(rgb(r, g, b))
+  })
+}

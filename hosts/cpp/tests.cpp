@@ -1,4 +1,5 @@
 // Tests the built library as a C++ program sees it.
+#include <atomic>
 #include <cmath>
 #include <cstdio>
 #include <cstdlib>
@@ -134,12 +135,50 @@ static void a_bake_that_fails_says_why() {
   EXPECT(refusal([&] { lutbake::bake({table}, {2}, NAN); }) == "the tolerance has to be 0 or more, not NaN");
 }
 
+static void the_largest_table_is_checked_and_baked() {
+  Table table(256, numbers_of(256, red_squared));
+  lutbake::Baked baked = lutbake::bake({table}, {2, 255, 256}, 1e-6);
+  EXPECT(baked.table.size() == 256);
+}
+
+// An allocator for the library that counts its blocks, and can be made to refuse large ones.
+static std::atomic<long> live_blocks{0};
+static std::size_t largest_block = SIZE_MAX;
+
+static void *counted(void *block) {
+  if (block) live_blocks++;
+  return block;
+}
+
+static const lutbake_Allocator counting_allocator = {
+    [](std::size_t size) { return size > largest_block ? nullptr : counted(std::malloc(size)); },
+    [](std::size_t size) { return size > largest_block ? nullptr : counted(std::calloc(1, size)); },
+    [](void *block, std::size_t size) { return size > largest_block ? nullptr : std::realloc(block, size); },
+    [](void *block) {
+      if (block) live_blocks--;
+      std::free(block);
+    },
+};
+
+static void running_out_of_memory_throws_and_harms_no_table() {
+  Table table(17, numbers_of(17, red_squared));
+  largest_block = 1 << 20;
+  thrown_by<std::bad_alloc>([&] { lutbake::bake({table}, {65}, 0.1); });
+  thrown_by<std::bad_alloc>([&] { Table(65, numbers_of(65, unchanged)); });
+  EXPECT(lutbake::bake({table}, {3}, 0.1).table.size() == 3);
+}
+
 int main() {
+  lutbake_use_allocator(&counting_allocator);
   a_table_keeps_its_own_copy_of_the_numbers();
   a_damaged_table_is_refused_with_a_reason();
   pixels_are_mapped_in_place();
   threads_share_a_table_and_a_4k_frame_of_grays_stays_gray();
   a_stack_is_baked_in_order_and_outlived();
   a_bake_that_fails_says_why();
+  the_largest_table_is_checked_and_baked();
+  EXPECT(live_blocks == 0);
+
+  running_out_of_memory_throws_and_harms_no_table();
   std::puts("The C++ tests passed.");
 }
