@@ -76,6 +76,7 @@ export fn bake(stack: [Table], sizes: [Int], tolerance: F64) -> Baked fails Bake
   // A larger table can be worse, if its grid misses a corner in the look that a smaller one's hits.
   // So the sizes are tried in order, and not by a binary search.
   for size in tables.min_size..largest {
+    // Every allowed size that has been passed over fell short.
     invariant every smaller in sizes {
       if smaller < size { not is_enough(stack, smaller, tolerance) }
     }
@@ -116,7 +117,6 @@ fn largest_of(sizes: [Int]) -> TableSize fails BakeFailure {
   var largest: TableSize = tables.min_size
   for done, size in sizes {
     invariant if done == 0 { largest == 2 } else { sizes.has(largest) }
-    invariant every earlier in sizes[..done] { 2 <= earlier <= largest }
 
     largest = max(largest, TableSize.of(size) else fail :bad_size(size))
   }

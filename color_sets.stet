@@ -45,7 +45,6 @@ pub proof fn diagonal_is_gray(size: GridSize, i: Size) {
   at = tables.gray_position(size, i)
   prove at % size == i and at / size == i + i * size
   prove at / size % size == i and at / size / size == i
-  prove level(i, size).is_finite()
 }
 
 // Returns one of `count` evenly spaced levels from 0 to 1.

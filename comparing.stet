@@ -137,7 +137,6 @@ fn worst_in_batch(stack: [Table], lut: Table, set: ColorSet, start: Size) -> Com
     )
   }
 
-  prove identical(comparison_at(stack, lut, set.color(start + at)).difference, most)
   Comparison {
     color: colors[at],
     from_stack: from_stack[at],

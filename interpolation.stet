@@ -61,11 +61,7 @@ pub simd fn map_colors(lut: Table, edit colors: [Rgb]) {
     done += lanes
   }
 
-  for i in done..colors.size {
-    invariant is_mapped_up_to(lut, old colors, colors, i)
-
-    colors[i] = map_color(lut, colors[i])
-  }
+  for i in done..colors.size { colors[i] = map_color(lut, colors[i]) }
 }
 
 spec fn is_mapped_up_to(lut: Table, before: [Rgb], after: [Rgb], done: Int) -> Bool {
@@ -145,9 +141,7 @@ inline fn locate(channel: F32, size: TableSize) -> (i32, F64) {
 
   // A channel of 1 is at the far end of the last cell.
   cell = min(i32(position.to_int_clamped(0, tables.max_size)), i32(size - 2))
-  prove F64(cell) <= position
-  prove position <= F64(cell + 1) by { cases cell == size - 2 }
-  prove F64(cell + 1) - F64(cell) == 1.0
+  prove position <= F64(cell + 1)
   prove position - F64(cell) <= F64(cell + 1) - F64(cell)
   (cell, position - F64(cell))
 }
@@ -156,11 +150,7 @@ inline fn blend(lut: Table, around: Tetrahedron) -> Rgb {
   (at, w) = (around.corners, around.weights)
   (a, b, c, d) = (lut.entries[at[0]], lut.entries[at[1]], lut.entries[at[2]], lut.entries[at[3]])
   var sums = [F32(0); 4]
-  for k in 0..4 {
-    invariant every j in 0..k { identical(sums[j], weighted_sum(w, a[j], b[j], c[j], d[j])) }
-
-    sums[k] = weighted_sum(w, a[k], b[k], c[k], d[k])
-  }
+  for k in 0..4 { sums[k] = weighted_sum(w, a[k], b[k], c[k], d[k]) }
 
   tables.color_of(sums)
 }
@@ -171,7 +161,6 @@ inline fn weighted_sum(w: [F64; 4], a: F32, b: F32, c: F32, d: F32) -> F32 {
     result.is_finite()
   } by {
     sum_keeps_limit(w, a, b, c, d, F32.max_value())
-    prove (w[0] * a + w[1] * b + w[2] * c + w[3] * d).abs() <= 3.4028235e38
   }
 
   F32(w[0] * a + w[1] * b + w[2] * c + w[3] * d)

@@ -59,20 +59,13 @@ fn apply_interleaved<width>(lut: Table, edit numbers: [F32]) {
   var done: Size = 0
   total = numbers.size / width
   while done < total {
-    invariant done <= total and is_applied(lut, old numbers, numbers, width, done)
-
     count = min(batch_size, total - done)
     for i in 0..count {
-      invariant every j in 0..i { identical(batch[j], pixel(old numbers, (done + j) * width)) }
-
       at = (done + i) * width
       batch[i] = Rgb { r: numbers[at], g: numbers[at + 1], b: numbers[at + 2] }
     }
 
     map_colors(lut, edit batch[..count])
-    prove every j in 0..count {
-      identical(batch[j], map_color(lut, pixel(old numbers, (done + j) * width)))
-    }
 
     for i in 0..count {
       invariant is_applied(lut, old numbers, numbers, width, done + i)

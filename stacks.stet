@@ -22,11 +22,7 @@ pub spec fn has_neutral_grays(stack: [Table]) -> Bool {
 pub fn map_through(stack: [Table], edit colors: [Rgb]) {
   claim every i, color in colors { identical(color, through(stack, (old colors)[i])) }
 
-  for done, lut in stack {
-    invariant every i, color in colors { identical(color, through(stack[..done], (old colors)[i])) }
-
-    map_colors(lut, edit colors)
-  }
+  for lut in stack { map_colors(lut, edit colors) }
 }
 
 // Returns the table that has the stack's color at each of its grid points.

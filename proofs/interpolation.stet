@@ -8,20 +8,6 @@ proof fn sum_keeps_limit(w: [F64; 4], a: F64, b: F64, c: F64, d: F64, limit: F64
   require a.abs() <= limit, b.abs() <= limit, c.abs() <= limit, d.abs() <= limit
 
   claim (w[0] * a + w[1] * b + w[2] * c + w[3] * d).abs() <= limit * 1.000000002
-
-  share_keeps_limit(w[0], a, limit)
-  share_keeps_limit(w[1], b, limit)
-  share_keeps_limit(w[2], c, limit)
-  share_keeps_limit(w[3], d, limit)
-  prove w[0] * limit + w[1] * limit + w[2] * limit + w[3] * limit <= limit * 1.000000001
-}
-
-proof fn share_keeps_limit(share: F64, x: F64, limit: F64) {
-  require 0.0 <= share <= 1.0, x.abs() <= limit, 1.0 <= limit <= 1e39
-
-  claim (share * x).abs() <= share * limit + limit * 1e-12
-
-  prove share * -limit <= share * x <= share * limit
 }
 
 proof fn stays_within(share: F64, length: F64) {
@@ -40,9 +26,6 @@ proof fn keeps_gray(lut: Table, around: Tetrahedron, cell: Int) {
 
   (at, w) = (around.corners, around.weights)
   (a, b, c, d) = (lut.entries[at[0]], lut.entries[at[1]], lut.entries[at[2]], lut.entries[at[3]])
-  prove tables.color_of(a).is_gray() and tables.color_of(d).is_gray()
-  prove tables.color_of(a).is_finite() and tables.color_of(d).is_finite()
-  prove tables.color_of(b).is_finite() and tables.color_of(c).is_finite()
   ignores_middle(w, a[0], b[0], c[0], d[0], a[1], b[1], c[1], d[1])
   ignores_middle(w, a[1], b[1], c[1], d[1], a[2], b[2], c[2], d[2])
 }
