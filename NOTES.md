@@ -13,3 +13,13 @@
 5. No smaller allowed size would have been good enough.
 6. If no allowed size is good enough, I get no table. I'm told so, and shown the color that's worst.
 7. No numbers that I pass in crash the grading tool.
+
+## Other rules
+- The allowed sizes may be in any order, and may repeat. One that's outside 2 to 256 refuses the whole bake.
+- A bake is refused if its stack is empty, no sizes are allowed, or the tolerance is negative or NaN.
+- A difference that equals the tolerance is within it. An infinite tolerance gives the smallest allowed size.
+- Rounding counts as a difference, so a tolerance of 0 can fail even for one table at its own size.
+- A table with several faults is refused for the first of these: its size, its count of numbers, its first number that isn't finite.
+- A table whose grays are tinted isn't damaged, since a look may tint them on purpose.
+- Pixels with alpha are mapped as they are, so the tool has to undo any premultiplying first.
+- If memory runs out, the call throws and every table stays usable, but the call's own scratch memory isn't freed.
