@@ -29,6 +29,44 @@ test "it agrees with the model on grid points, on faces and at ties" (seed: Int)
   }
 }
 
+test "it agrees with the model at the sizes that colorists use" {
+  size = each(17, 32, 33, 64, 65)
+  var rng = random.new(size)
+  lut = random_table(size, edit rng)
+
+  // Each channel visits every grid point and the middle of every cell, and ties with another there.
+  levels = List.filled_by(2 * size - 1, i => F32(i) / F32(2 * size - 2))
+  var colors = List.filled_by(2000, _ => random_color(edit rng))
+  for level in levels {
+    other = F32(rng.float())
+    colors.extend([rgb(level, level, other), rgb(level, other, level), rgb(other, level, level)])
+  }
+
+  var mapped = copy colors
+  map_colors(lut, edit mapped)
+  for i, color in colors {
+    expect is_near(map_color(lut, color), model_color(lut, color), 2e-7)
+    expect mapped[i] == map_color(lut, color)
+  }
+}
+
+// This needs no table, so it can afford to try every size.
+test "a color is the weighted average of its tetrahedron's corners" (seed: Int) {
+  var rng = random.new(seed)
+  for size in 2..=256 {
+    color = rgb(F32(rng.float()), F32(rng.float()), F32(rng.float()))
+    around = tetrahedron_around(color, size)
+    var average = [0.0; 3]
+    for k, corner in around.corners {
+      for axis, point in [corner % size, corner / size % size, corner / size / size] {
+        average[axis] += around.weights[k] * F64(point) / F64(size - 1)
+      }
+    }
+
+    expect is_near(rgb(F32(average[0]), F32(average[1]), F32(average[2])), color, 1e-12)
+  }
+}
+
 test "a channel that's out of range is clamped, and a NaN counts as 0" {
   lut = table_of(5, color => color)
   expect map_color(lut, rgb(-0.5, 0.3, 7.0)) == rgb(0.0, 0.3, 1.0)
