@@ -8,10 +8,12 @@ part proofs/interpolation
 
 import ./rgb { Rgb }
 import ./tables { Table, TableSize }
+import ./tetrahedral { cell_of, interpolated, offset_of }
 
 // Returns the color that a table turns `color` into. A channel below 0 or a NaN counts as 0, and
 // one above 1 counts as 1. The result isn't clamped.
 export fn map_color(lut: Table, color: Rgb) -> Rgb {
+  claim identical(result, interpolated(lut, color))
   claim result.is_finite()
   claim if color.is_gray() and lut.has_neutral_grays() { result.is_gray() } by {
     keeps_gray(lut, tetrahedron_around(color, lut.size), locate(color.r, lut.size).0)
@@ -133,6 +135,7 @@ inline fn tetrahedron_around(color: Rgb, size: TableSize) -> Tetrahedron {
 inline fn locate(channel: F32, size: TableSize) -> (i32, F64) {
   claim 0 <= result.0 <= size - 2
   claim 0.0 <= result.1 <= 1.0
+  claim result.0 == cell_of(channel, size) and identical(result.1, offset_of(channel, size))
 
   from_zero: F32 = if channel > 0.0 { channel } else { 0.0 }
   in_range: F32 = if from_zero < 1.0 { from_zero } else { 1.0 }

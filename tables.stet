@@ -18,6 +18,11 @@ pub type Table { pub readonly size: TableSize, pub readonly entries: List<Entry>
 
 pub inline fn color_of(entry: Entry) -> Rgb { Rgb { r: entry[0], g: entry[1], b: entry[2] } }
 
+// The color at a grid point, which has to be inside the table.
+pub spec fn Table.at(self, red: Int, green: Int, blue: Int) -> Rgb {
+  color_of(@entries.get(red + green * @size + blue * @size * @size) else [0.0; 4])
+}
+
 // Whether each grid point from black to white holds a gray.
 pub spec fn Table.has_neutral_grays(self) -> Bool {
   every i in 0..@size { color_of(@entries[gray_position(@size, i)]).is_gray() }
