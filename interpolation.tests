@@ -79,6 +79,35 @@ test "a flat table gives exactly its color, however large" (color: Rgb) {
   }
 }
 
+test "an identity table shifts no color" (seed: Int) {
+  var rng = random.new(seed)
+  for size in [2, 4, 7, 12] {
+    lut = table_of(size, color => color)
+    claim is_identity(lut)
+    color = rgb(F32(rng.float()), F32(rng.float()), F32(rng.float()))
+    expect is_near(map_color(lut, color), color, 2e-7)
+  }
+}
+
+test "a grid point gets exactly its entry" (seed: Int) {
+  var rng = random.new(seed)
+
+  // An F32 holds the grid points of these sizes exactly.
+  for size in [2, 3, 5, 9] {
+    lut = random_table(size, edit rng)
+    expect table_of(size, color => map_color(lut, color)).colors() == lut.colors()
+  }
+}
+
+test "no channel overshoots the entries" (a: F32, b: F32, seed: Int) {
+  if not a.is_finite() or not b.is_finite() { return }
+  var rng = random.new(seed)
+  lut = table_of(3, _ => gray(if rng.below(2) == 0 { a } else { b }))
+  for _ in 0..100 {
+    expect min(a, b) <= map_color(lut, random_color(edit rng)).r <= max(a, b)
+  }
+}
+
 test "grays stay gray through a neutral table" (size: SmallSize, seed: Int, any_level: F32) {
   var rng = random.new(seed)
   lut = random_neutral_table(size, edit rng)

@@ -8,6 +8,10 @@ pub Rgb is Shown {
 pub fn Rgb.is_finite(self) -> Bool { @r.is_finite() and @g.is_finite() and @b.is_finite() }
 pub spec fn Rgb.is_gray(self) -> Bool { @r == @g and @g == @b }
 
+pub spec fn Rgb.is_in_cube(self) -> Bool {
+  0.0 <= @r <= 1.0 and 0.0 <= @g <= 1.0 and 0.0 <= @b <= 1.0
+}
+
 pub spec fn are_within(a: Rgb, b: Rgb, limit: F64) -> Bool {
   (F64(a.r) - F64(b.r)).abs() <= limit
     and (F64(a.g) - F64(b.g)).abs() <= limit

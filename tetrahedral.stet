@@ -1,7 +1,9 @@
 // What tetrahedral interpolation is, as a textbook gives it. Only claims use this, and it shares no
 // arithmetic with interpolation.stet, so that a slip there can't change both.
 
-import ./rgb { Rgb }
+part proofs/tetrahedral
+
+import ./rgb { Rgb, are_within }
 import ./tables { Table, TableSize }
 
 // The color that tetrahedral interpolation gives. There's a case for each tetrahedron of a cell.
@@ -62,4 +64,22 @@ pub spec fn mix(w: [F64; 4], a: Rgb, b: Rgb, c: Rgb, d: Rgb) -> Rgb {
     g: F32(w[0] * a.g + w[1] * b.g + w[2] * c.g + w[3] * d.g),
     b: F32(w[0] * a.b + w[1] * b.b + w[2] * c.b + w[3] * d.b),
   }
+}
+
+// Whether each grid point holds its own color, as nearly as an F32 can.
+pub spec fn is_identity(lut: Table) -> Bool {
+  every red in 0..lut.size {
+    every green in 0..lut.size {
+      every blue in 0..lut.size { holds_own_color(lut, red, green, blue) }
+    }
+  }
+}
+
+spec fn holds_own_color(lut: Table, red: Int, green: Int, blue: Int) -> Bool {
+  (color, size) = (lut.at(red, green, blue), lut.size)
+  is_at(color.r, red, size) and is_at(color.g, green, size) and is_at(color.b, blue, size)
+}
+
+spec fn is_at(channel: F32, point: Int, size: TableSize) -> Bool {
+  0 <= point < size and (F64(channel) - F64(point) / F64(size - 1)).abs() <= 1e-7
 }
