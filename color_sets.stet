@@ -1,5 +1,8 @@
 // Sets of colors that are worked out as they're needed, since a fine grid has too many to keep.
 
+part proofs/color_sets
+
+import ./checked { grid_point, is_12_bit_gray, is_on_grid, is_scattered, r3_point }
 import ./rgb { Rgb }
 import ./tables
 
@@ -17,6 +20,14 @@ pub fn ColorSet.count(self) -> Size {
     :grid(size) => size * size * size
     :grays => gray_count
     :scattered => scattered_count
+  }
+}
+
+pub spec fn ColorSet.has(self, color: Rgb) -> Bool {
+  match self {
+    :grid(size) => is_on_grid(size, color)
+    :grays => is_12_bit_gray(color)
+    :scattered => is_scattered(color)
   }
 }
 

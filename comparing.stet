@@ -1,5 +1,8 @@
 // Finds the color on which one table strays furthest from a stack.
 
+part proofs/comparing
+
+import ./checked { is_checked }
 import ./color_sets { ColorSet }
 import ./interpolation { map_color, map_colors }
 import ./rgb { Rgb, difference }
@@ -18,6 +21,12 @@ pub data Comparison { color: Rgb, from_stack: Rgb, from_table: Rgb, difference: 
 pub fn checked_colors(stack: [Table], size: TableSize) -> List<ColorSet> {
   claim result.has(:scattered) and result.has(:grays) and result.has(:grid(2 * size - 1))
   claim every lut in stack { result.has(:grid(lut.size)) }
+  claim every set in result {
+    set is :scattered
+      or set is :grays
+      or set == :grid(2 * size - 1)
+      or any lut in stack { set == :grid(lut.size) }
+  }
 
   var sets: List<ColorSet> = [:scattered, :grays, :grid(2 * size - 1)]
   for lut in stack { sets.push_unique(:grid(lut.size)) }
@@ -31,10 +40,12 @@ pub spec fn comparison_at(stack: [Table], lut: Table, color: Rgb) -> Comparison 
 
 // Whether the table is within `limit` of the stack on every checked color.
 pub spec fn keeps_look(stack: [Table], lut: Table, limit: F64) -> Bool {
-  every set in checked_colors(stack, lut.size) { is_within(stack, lut, set, 0, set.count(), limit) }
+  every color: Rgb {
+    if is_checked(stack, lut.size, color) { comparison_at(stack, lut, color).difference <= limit }
+  }
 }
 
-// The same, for a part of one set.
+// Whether the table is within `limit` of the stack on a part of one set.
 spec fn is_within(
   stack: [Table],
   lut: Table,
@@ -50,7 +61,8 @@ spec fn is_within(
 
 // Whether a comparison is that of a checked color, and all its numbers are right.
 pub spec fn is_genuine(stack: [Table], lut: Table, found: Comparison) -> Bool {
-  any set in checked_colors(stack, lut.size) { is_from(stack, lut, set, found) }
+  is_checked(stack, lut.size, found.color)
+    and identical(found, comparison_at(stack, lut, found.color))
 }
 
 spec fn is_from(stack: [Table], lut: Table, set: ColorSet, found: Comparison) -> Bool {
@@ -70,6 +82,7 @@ pub fn worst_color(stack: [Table], lut: Table, give_up_over: F64) -> Comparison 
 
   sets = checked_colors(stack, lut.size)
   var worst = worst_in_batch(stack, lut, :grays, 0)
+  proof member_is_genuine(stack, lut, :grays, worst)
   for done, set in sets {
     invariant worst.difference >= 0.0 and is_genuine(stack, lut, worst)
     invariant every earlier in sets[..done] {
@@ -77,10 +90,12 @@ pub fn worst_color(stack: [Table], lut: Table, give_up_over: F64) -> Comparison 
     }
 
     found = worst_in_set(stack, lut, set, give_up_over)
+    proof member_is_genuine(stack, lut, set, found)
     if found.difference > give_up_over { return found }
     if found.difference > worst.difference { worst = found }
   }
 
+  proof sets_cover_all(stack, lut, sets, worst.difference)
   worst
 }
 

@@ -1,0 +1,60 @@
+// The proof that counting through a set gives all of its colors, and no others.
+
+part of color_sets
+
+pub proof fn gives_only_members(set: ColorSet, i: Size) {
+  require i < set.count()
+
+  claim set.has(set.color(i))
+
+  match set {
+    :grid(size) => {
+      (red, green, blue) = (i % size, i / size % size, i / size / size)
+      prove 0 <= red < size and 0 <= green < size and 0 <= blue < size
+      prove identical(set.color(i), grid_point(size, red, green, blue))
+    }
+    :grays => { prove identical(set.color(i), grid_point(4096, i, i, i)) }
+    :scattered => { prove identical(set.color(i), r3_point(i)) }
+  }
+}
+
+pub proof fn gives_every_member(set: ColorSet, color: Rgb) {
+  require set.has(color)
+
+  claim is_given(set, color)
+
+  match set {
+    :grid(size) => {
+      prove every red in 0..size {
+        every green in 0..size {
+          every blue in 0..size {
+            if identical(color, grid_point(size, red, green, blue)) { is_given(set, color) }
+          }
+        }
+      } by {
+        finds_grid_point(size, red, green, blue)
+      }
+    }
+    :grays => {
+      prove every i in 0..4096 { identical(set.color(i), grid_point(4096, i, i, i)) }
+    }
+    :scattered => {
+      prove every i in 0..262_144 { identical(set.color(i), r3_point(i)) }
+    }
+  }
+}
+
+pub spec fn is_given(set: ColorSet, color: Rgb) -> Bool {
+  any i in 0..set.count() { identical(color, set.color(i)) }
+}
+
+pub proof fn finds_grid_point(size: GridSize, red: Int, green: Int, blue: Int) {
+  require 0 <= red < size, 0 <= green < size, 0 <= blue < size
+
+  spec at = red + green * size + blue * size * size
+  claim 0 <= at < size * size * size
+  claim identical(ColorSet.grid(size).color(at), grid_point(size, red, green, blue))
+
+  prove at % size == red and at / size == green + blue * size
+  prove at / size % size == green and at / size / size == blue
+}
