@@ -1,7 +1,7 @@
 // Bakes a stack into the smallest table that keeps its look.
 
 import ./comparing { Comparison, is_genuine, keeps_look, worst_color }
-import ./stacks { flatten, has_neutral_grays }
+import ./stacks { flatten, has_neutral_grays, is_flattened }
 import ./tables { Table, TableSize }
 
 // A table that's within the tolerance, and the checked color on which it does worst.
@@ -57,6 +57,7 @@ export fn bake(stack: [Table], sizes: [Int], tolerance: F64) -> Baked fails Bake
     }
   }
 
+  claim if succeeds { is_flattened(stack, result.lut) }
   claim if succeeds and has_neutral_grays(stack) { result.lut.has_neutral_grays() }
 
   // The color that it reports is the worst.

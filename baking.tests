@@ -1,6 +1,7 @@
 import random
+import ./color_sets { ColorSet }
 import ./interpolation { map_color }
-import ./rgb as measuring { difference }
+import ./rgb as measuring { Rgb, difference }
 import ./samples { gray, is_near, model_color, random_color, random_neutral_table, rgb, table_of }
 
 // A table of n points misses x * x by 1 / (2n - 2)^2, in the middle of each cell.
@@ -85,4 +86,34 @@ test "a baked table keeps the look on other colors, and its grays stay gray" {
   at = baked.worst.color
   stack_color = map_color(look, map_color(camera, at))
   expect baked.worst.difference == difference(stack_color, map_color(baked.lut, at))
+}
+
+// Returns a stack that gives white for `target`, and black for any color that's over 0.0001 from
+// it.
+fn needle_at(target: Rgb) -> List<Table> {
+  zoom = table_of(2, color => {
+    rgb(zoomed(color.r, target.r), zoomed(color.g, target.g), zoomed(color.b, target.b))
+  })
+
+  [zoom, table_of(3, color => gray(if color == gray(0.5) { 1.0 } else { 0.0 }))]
+}
+
+fn zoomed(channel: F32, center: F32) -> F32 { 0.5 + 8192.0 * (channel - center) }
+
+test "an error on just one checked color is found, whichever kind it is" {
+  target = each(
+    gray(F32(1) / 4095.0),
+    gray(F32(4094) / 4095.0),
+    ColorSet.scattered.color(1),
+    ColorSet.scattered.color(262_143),
+    rgb(F32(1) / 6.0, F32(2) / 6.0, F32(4) / 6.0),  // The middle of an edge of the baked table,
+    rgb(F32(1) / 6.0, F32(2) / 6.0, F32(5) / 6.0),  // of a face,
+    rgb(F32(1) / 6.0, F32(5) / 6.0, F32(5) / 6.0),  // and of a cell.
+    rgb(F32(1) / 7.0, F32(3) / 7.0, F32(6) / 7.0),  // A grid point of the stack's last table.
+  )
+
+  stack = needle_at(target) + [table_of(8, color => color)]
+  worst = bake(stack, [4], F64.infinity()).worst
+  expect worst.color == target
+  expect worst.difference > 0.99
 }

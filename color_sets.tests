@@ -1,4 +1,4 @@
-import ./samples { gray, rgb, table_of }
+import ./samples { gray, is_near, rgb, table_of }
 
 test "a grid's colors are a table's grid points, in order" {
   size = each(2, 3, 6)
@@ -20,4 +20,30 @@ test "the scattered colors reach every cell of a 33-point table" {
   }
 
   expect not is_reached.has(false)
+}
+
+test "the scattered colors follow the R3 sequence, and no two share a level of any channel" {
+  // The sequence steps by the inverse powers of the root of x^4 = x + 1.
+  root = 1.2207440846057596
+  step = ColorSet.scattered.color(1)
+  expect is_near(step, rgb(F32(root.powi(-1)), F32(root.powi(-2)), F32(root.powi(-3))), 2e-7)
+
+  colors = List.filled_by(ColorSet.scattered.count(), i => ColorSet.scattered.color(i))
+  expect Set.of(colors.map(color => color.r.bits())).size == 262_144
+  expect Set.of(colors.map(color => color.g.bits())).size == 262_144
+  expect Set.of(colors.map(color => color.b.bits())).size == 262_144
+}
+
+test "the finer grid has each of a table's grid points, and the middle between each two" {
+  for size in 2..=256 {
+    (own, finer) = (ColorSet.grid(size), ColorSet.grid(2 * size - 1))
+    for i in 0..size { expect finer.color(2 * i) == own.color(i) }
+    for i in 1..size {
+      expect is_near(
+        finer.color(2 * i - 1),
+        rgb(F32((F64(i) - 0.5) / F64(size - 1)), 0.0, 0.0),
+        1e-7,
+      )
+    }
+  }
 }

@@ -1,5 +1,6 @@
 // A stack is a list of tables, which a color goes through from the first to the last.
 
+import ./checked { grid_point }
 import ./color_sets { ColorSet }
 import ./interpolation { map_color, map_colors }
 import ./rgb { Rgb }
@@ -18,6 +19,17 @@ pub spec fn has_neutral_grays(stack: [Table]) -> Bool {
   every lut in stack { lut.has_neutral_grays() }
 }
 
+// Whether a table has the stack's own color at each of its grid points.
+pub spec fn is_flattened(stack: [Table], lut: Table) -> Bool {
+  every red in 0..lut.size {
+    every green in 0..lut.size {
+      every blue in 0..lut.size {
+        identical(lut.at(red, green, blue), through(stack, grid_point(lut.size, red, green, blue)))
+      }
+    }
+  }
+}
+
 // Maps each of the colors through the whole stack, in place.
 pub fn map_through(stack: [Table], edit colors: [Rgb]) {
   claim every i, color in colors { identical(color, through(stack, (old colors)[i])) }
@@ -32,6 +44,18 @@ pub fn flatten(stack: [Table], size: TableSize) -> Table {
   claim result.size == size
   claim every i, entry in result.entries {
     identical(tables.color_of(entry), through(stack, ColorSet.grid(size).color(i)))
+  }
+
+  claim is_flattened(stack, result) by {
+    prove every red in 0..size {
+      every green in 0..size {
+        every blue in 0..size {
+          identical(result.at(red, green, blue), through(stack, grid_point(size, red, green, blue)))
+        }
+      }
+    } by {
+      color_sets.finds_grid_point(size, red, green, blue)
+    }
   }
 
   claim if has_neutral_grays(stack) { result.has_neutral_grays() } by {
