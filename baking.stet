@@ -45,6 +45,8 @@ export fn bake(stack: [Table], sizes: [Int], tolerance: F64) -> Baked fails Bake
     and sizes.size > 0
     and every size in sizes { 2 <= size <= 256 }
 
+  claim terminates
+
   // It succeeds exactly when an allowed size is good enough, and then no smaller one is.
   claim succeeds == (makes_sense and any size in sizes { is_enough(stack, size, tolerance) })
   claim if succeeds {
@@ -69,6 +71,12 @@ export fn bake(stack: [Table], sizes: [Int], tolerance: F64) -> Baked fails Bake
       and miss.worst.difference > tolerance
       and is_worst(stack, flatten(stack, miss.size), miss.worst)
   }
+
+  // A refusal names an argument that really is wrong.
+  claim if fails :empty_stack { stack.size == 0 }
+  claim if fails :no_sizes { sizes.size == 0 }
+  claim if fails :bad_size(size) { sizes.has(size) and not (2 <= size <= 256) }
+  claim if fails :bad_tolerance(named) { identical(named, tolerance) and not (tolerance >= 0.0) }
 
   if stack.is_empty() { fail :empty_stack }
   if tolerance.is_nan() or tolerance < 0.0 { fail :bad_tolerance(tolerance) }
@@ -113,6 +121,9 @@ fn largest_of(sizes: [Int]) -> TableSize fails BakeFailure {
   }
 
   claim never fails :no_size_is_enough(_)
+  claim succeeds or fails :no_sizes or fails :bad_size(_)
+  claim if fails :no_sizes { sizes.size == 0 }
+  claim if fails :bad_size(size) { sizes.has(size) and not (2 <= size <= 256) }
 
   if sizes.is_empty() { fail :no_sizes }
   var largest: TableSize = tables.min_size

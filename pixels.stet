@@ -17,6 +17,7 @@ const batch_size = 256
 export fn apply(lut: Table, edit numbers: [F32], layout: Layout) fails PartialPixel {
   spec width = if layout is :rgb { 3 } else { 4 }
 
+  claim terminates
   claim fails == (numbers.size % width != 0)
   claim if fails { identical(numbers, old numbers) }
   claim if succeeds {

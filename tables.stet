@@ -54,6 +54,7 @@ export fn Damage.message(self) -> Text {
 // Checks a table and copies it. `numbers` has the red, green and blue of each grid point, in the
 // order of a .cube file, where red changes fastest and blue slowest.
 export fn Table.new(size: Int, numbers: [F32]) -> Table fails Damage {
+  claim terminates
   claim succeeds
     == (2 <= size <= 256
       and numbers.size == 3 * size * size * size
@@ -68,6 +69,9 @@ export fn Table.new(size: Int, numbers: [F32]) -> Table fails Damage {
       })
     }
   }
+
+  // The reason is the first of its faults.
+  claim if fails damage { is_first_fault(damage, size, numbers) }
 
   side = TableSize.of(size) else fail :bad_size(size)
   count = side * side * side
@@ -86,6 +90,28 @@ export fn Table.new(size: Int, numbers: [F32]) -> Table fails Damage {
   Table { size: side, entries }
 }
 
+spec fn is_first_fault(damage: Damage, size: Int, numbers: [F32]) -> Bool {
+  count = 3 * size * size * size
+  match damage {
+    :bad_size(named) => named == size and not (2 <= size <= 256)
+    :wrong_count(WrongCount { expected, found }) =>
+      2 <= size <= 256 and expected == count and found == numbers.size and found != expected
+    :not_finite(at) =>
+      2 <= size <= 256 and numbers.size == count and is_first_bad(at, size, numbers)
+  }
+}
+
+// Whether `at` names the first number that isn't finite, and the grid point that it belongs to.
+spec fn is_first_bad(at: BadNumber, size: Int, numbers: [F32]) -> Bool {
+  0 <= at.position < numbers.size
+    and not numbers[at.position].is_finite()
+    and (every i in 0..at.position { numbers[i].is_finite() })
+    and 0 <= at.red < size
+    and 0 <= at.green < size
+    and 0 <= at.blue < size
+    and at.position / 3 == at.red + at.green * size + at.blue * size * size
+}
+
 // Makes a table of colors that the library has worked out itself.
 pub fn Table.of_colors(size: TableSize, colors: [Rgb]) -> Table {
   proved require colors.size == size * size * size, every color in colors { color.is_finite() }
@@ -94,7 +120,16 @@ pub fn Table.of_colors(size: TableSize, colors: [Rgb]) -> Table {
 }
 
 // Returns the number of points on a side.
-export fn Table.side(self) -> Int { @size }
+export fn Table.side(self) -> Int {
+  claim result == @size
+
+  @size
+}
 
 // Returns the color at each grid point, with red changing fastest and blue slowest.
-export fn Table.colors(self) -> List<Rgb> { @entries.map(entry => color_of(entry)) }
+export fn Table.colors(self) -> List<Rgb> {
+  claim result.size == @size * @size * @size
+  claim every i, color in result { identical(color, color_of(@entries[i])) }
+
+  @entries.map(entry => color_of(entry))
+}

@@ -26,6 +26,14 @@ test "a number that isn't finite is refused, wherever it is" {
   expect Table.new(3, numbers) fails Damage.not_finite(BadNumber { position, red, green, blue })
 }
 
+test "a table with several faults is refused for the first" {
+  var numbers = zeros(24)
+  (numbers[4], numbers[22]) = (F32.infinity(), F32.nan())
+  expect Table.new(1, numbers) fails :bad_size(1)
+  expect Table.new(3, numbers) fails :wrong_count(_)
+  expect Table.new(2, numbers) fails :not_finite(BadNumber { position: 4, .. })
+}
+
 test Damage.message {
   :bad_size(1)                                         => "a table has 2 to 256 points on a side, not 1"
   :wrong_count(WrongCount { expected: 24, found: 21 }) =>
