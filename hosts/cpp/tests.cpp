@@ -45,6 +45,8 @@ static std::vector<float> numbers_of(int size, Look look) {
   return numbers;
 }
 
+static bool same(Rgb a, Rgb b) { return a.r == b.r && a.g == b.g && a.b == b.b; }
+
 static Rgb unchanged(Rgb color) { return color; }
 
 static void a_table_keeps_its_own_copy_of_the_numbers() {
@@ -58,15 +60,18 @@ static void a_table_keeps_its_own_copy_of_the_numbers() {
 static void a_damaged_table_is_refused_with_a_reason() {
   using lutbake::DamagedTable;
   auto too_large = thrown_by<DamagedTable>([] { Table(INT64_MAX, nullptr, 0); });
-  EXPECT(too_large.damage.kind == lutbake_Damage_bad_size);
+  EXPECT(too_large.damage.kind == lutbake_Damage_bad_size && too_large.damage.bad_size == INT64_MAX);
 
   auto empty = thrown_by<DamagedTable>([] { Table(2, nullptr, 0); });
   EXPECT(std::string(empty.what()) == "the table should have 24 numbers, but has 0");
+  EXPECT(empty.damage.kind == lutbake_Damage_wrong_count);
+  EXPECT(empty.damage.wrong_count.expected == 24 && empty.damage.wrong_count.found == 0);
 
   std::vector<float> numbers = numbers_of(3, unchanged);
   numbers[16] = NAN;
   auto holed = thrown_by<DamagedTable>([&] { Table(3, numbers); });
   EXPECT(holed.damage.kind == lutbake_Damage_not_finite && holed.damage.not_finite.position == 16);
+  EXPECT(holed.damage.not_finite.red == 2 && holed.damage.not_finite.green == 1 && holed.damage.not_finite.blue == 0);
   EXPECT(std::string(holed.what()) == "the entry at grid point (2, 1, 0) isn't finite");
 }
 
@@ -84,6 +89,19 @@ static void pixels_are_mapped_in_place() {
   table.apply(pixels.data(), pixels.size(), lutbake::Layout::rgba);
   EXPECT(pixels == std::vector<float>({0.25f, 0.75f, 0.125f, 7.0f, 0.0f, 1.0f, 0.0f, 0.5f}));
   table.apply(nullptr, 0);
+}
+
+static void a_layout_that_does_not_exist_is_refused() {
+  Table table(3, numbers_of(3, rotated));
+  std::vector<float> pixels(12, 7.0f);
+  thrown_by<std::invalid_argument>([&] { table.apply(pixels.data(), pixels.size(), lutbake::Layout(2)); });
+  EXPECT(pixels == std::vector<float>(12, 7.0f));
+}
+
+static void a_table_is_still_usable_after_a_move() {
+  Table table(3, numbers_of(3, rotated)), other(2, numbers_of(2, unchanged));
+  other = Table(std::move(table));
+  EXPECT(table.numbers() == numbers_of(3, rotated) && other.numbers() == table.numbers());
 }
 
 static Rgb saturated(Rgb color) {
@@ -135,10 +153,64 @@ static void a_bake_that_fails_says_why() {
   EXPECT(refusal([&] { lutbake::bake({table}, {2}, NAN); }) == "the tolerance has to be 0 or more, not NaN");
 }
 
+// Every number in this look's worst comparison is different, so none can be lost or swapped unseen.
+static const Rgb dent = {0.875f, 0.125f, 0.625f};
+
+static Rgb dented(Rgb color) {
+  if (same(color, dent)) return {1.375f, 3.125f, 3.9375f};
+  return {color.g + 1, color.b + 2, color.r + 3};
+}
+
+static bool is_the_dent(const lutbake::Comparison &worst) {
+  return same(worst.color, dent) && same(worst.from_stack, {1.375f, 3.125f, 3.9375f}) &&
+         same(worst.from_table, {1.125f, 2.625f, 3.875f}) && worst.difference == 0.5;
+}
+
+static void a_bake_reports_all_of_its_worst_comparison_either_way() {
+  Table table(9, numbers_of(9, dented));
+  lutbake::Baked baked = lutbake::bake({table}, {3, 2}, 0.5);
+  EXPECT(baked.table.size() == 2 && is_the_dent(baked.worst));
+
+  auto miss = thrown_by<lutbake::NoSizeIsEnough>([&] { lutbake::bake({table}, {3, 2}, std::nextafter(0.5, 0.0)); });
+  EXPECT(miss.size == 3 && is_the_dent(miss.worst));
+  EXPECT(std::string(miss.what()) ==
+         "no allowed size is good enough: at size 3, the color (0.875, 0.125, 0.625) is off by 0.5");
+}
+
+static void every_table_of_a_long_stack_is_baked_even_a_repeated_one() {
+  auto halved = [](Rgb color) { return Rgb{color.g / 2, color.b / 2, color.r / 2}; };
+  std::vector<Table> stack(20, Table(2, numbers_of(2, halved)));
+  auto wanted = [&](Rgb color) {
+    for (std::size_t i = 0; i < stack.size(); i++) color = halved(color);
+    return color;
+  };
+  EXPECT(lutbake::bake(stack, {5}, 1e-6).table.numbers() == numbers_of(5, wanted));
+}
+
+static void threads_bake_from_one_stack_at_the_same_time() {
+  const std::vector<Table> stack = {Table(2, numbers_of(2, unchanged)), Table(9, numbers_of(9, dented))};
+  std::vector<std::thread> threads;
+  for (int k = 0; k < 4; k++) {
+    threads.emplace_back([&] {
+      for (int round = 0; round < 5; round++) {
+        EXPECT(lutbake::bake(stack, {2, 9}, 0.25).table.numbers() == numbers_of(9, dented));
+        EXPECT(is_the_dent(thrown_by<lutbake::NoSizeIsEnough>([&] { lutbake::bake(stack, {2}, 0.25); }).worst));
+      }
+    });
+  }
+  for (std::thread &thread : threads) thread.join();
+}
+
 static void the_largest_table_is_checked_and_baked() {
   Table table(256, numbers_of(256, red_squared));
   lutbake::Baked baked = lutbake::bake({table}, {2, 255, 256}, 1e-6);
   EXPECT(baked.table.size() == 256);
+  EXPECT(same(baked.table.map({1, 1, 1}), {1, 1, 1}));
+
+  // Halfway across a cell, the straight line between its ends is above x * x by 1 / 510^2.
+  Rgb out = baked.table.map({0.5f, 0.25f, 0.75f});
+  EXPECT(std::abs(out.r - (0.25 + 1.0 / (510 * 510))) < 1e-7);
+  EXPECT(std::abs(out.g - 0.25) < 1e-7 && std::abs(out.b - 0.75) < 1e-7);
 }
 
 // An allocator for the library that counts its blocks, and can be made to refuse large ones.
@@ -161,11 +233,14 @@ static const lutbake_Allocator counting_allocator = {
 };
 
 static void running_out_of_memory_throws_and_harms_no_table() {
-  Table table(17, numbers_of(17, red_squared));
+  Table table(17, numbers_of(17, red_squared)), large(65, numbers_of(65, unchanged));
   largest_block = 1 << 20;
+  thrown_by<std::bad_alloc>([&] { large.numbers(); });
   thrown_by<std::bad_alloc>([&] { lutbake::bake({table}, {65}, 0.1); });
   thrown_by<std::bad_alloc>([&] { Table(65, numbers_of(65, unchanged)); });
   EXPECT(lutbake::bake({table}, {3}, 0.1).table.size() == 3);
+  largest_block = SIZE_MAX;
+  EXPECT(large.numbers() == numbers_of(65, unchanged));
 }
 
 int main() {
@@ -173,9 +248,14 @@ int main() {
   a_table_keeps_its_own_copy_of_the_numbers();
   a_damaged_table_is_refused_with_a_reason();
   pixels_are_mapped_in_place();
+  a_layout_that_does_not_exist_is_refused();
+  a_table_is_still_usable_after_a_move();
   threads_share_a_table_and_a_4k_frame_of_grays_stays_gray();
   a_stack_is_baked_in_order_and_outlived();
   a_bake_that_fails_says_why();
+  a_bake_reports_all_of_its_worst_comparison_either_way();
+  every_table_of_a_long_stack_is_baked_even_a_repeated_one();
+  threads_bake_from_one_stack_at_the_same_time();
   the_largest_table_is_checked_and_baked();
   EXPECT(live_blocks == 0);
 
