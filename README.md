@@ -41,21 +41,45 @@ int main() {
 - **Out-of-range values.** Each table clamps the channels that it's given to 0..1, and counts a NaN as 0. Its entries may be outside 0..1, and what it gives isn't clamped.
 - **Color difference** is the most that any one channel differs, in the units of the last table's output. It isn't perceptual, since the library doesn't know the screen's encoding.
 - **A baked table** has the stack's own color at each grid point.
-- **The checked colors** are the baked table's grid points, the middles of its edges, faces and cells, the grid points of every table in the stack, 4,096 grays, and 262,144 colors scattered through the cube. Other colors can be further off. On a harsh stack that clips, the worst of 8 million random colors was up to 11% further off than the worst checked one.
+- **The checked colors** are put into both the stack's first table and the baked one. They are:
+  - the baked table's grid points, and the middles of its edges, faces and cells
+  - the colors of a grid of the same size as each table in the stack
+  - all 4,096 grays of a 12-bit signal
+  - 262,144 colors scattered through the cube, which are the same for every bake.
 
 On one core of a cloud machine, a 4K frame takes about 0.1 s, and so does baking three tables to size 65. The largest job, three tables of size 256 with every size allowed and none good enough, takes a minute and 1.4 GB.
 
+## Where a bake's check stops
+**The tolerance holds only on the checked colors. Nothing limits how far off another color can be,** and the worst color that a bake reports is just the worst of those.
+
+Every entry of the stack's first table is reached. A later table sees the checked colors only after the earlier tables have moved them, so they can miss its grid points, and a narrow feature there can go unseen. That's likeliest after a table that adds contrast, which spreads the checked colors apart.
+
+For example, take a 33-point table of clamp(0.5 + 2(x - 0.5)) on each channel, and then a 65-point identity with 0.1 added to red at grid point (21, 33, 41). With sizes 17, 33 and 65 and a tolerance of 1/1023, the bake gives size 17 and a worst difference of 0. Yet the color (0.4140625, 0.5078125, 0.5703125) is off by 0.1, which is about 100 times the tolerance.
+
+If certain colors matter, such as those of a shot, `apply` both the stack and the baked table to them, and compare.
+
 ## What's proved
-- A table is refused exactly when it's damaged, and there's no way to apply one that was refused.
+These hold for every size of table, and for any numbers.
+- A table is refused exactly when it's damaged, and there's no way to apply one that was refused. The reason is its first fault, with the right counts or position. A sound table keeps the numbers that it was given.
+- A mapped color is exactly what the formula for tetrahedral interpolation in [tetrahedral.stet](tetrahedral.stet) gives, clamping included. That formula adds in doubles, and rounds to a float. The color is never NaN or infinite.
+- An identity table moves no color of the cube by more than 0.000001.
 - A gray stays exactly gray through a table whose own grays are neutral. A table that's baked from such tables has neutral grays too.
-- A mapped color is never NaN or infinite.
-- Each pixel of a buffer gets exactly what that color would get by itself, and its alpha is left alone. A buffer that ends partway through a pixel is refused unchanged.
-- A baked table has an allowed size, and is within the tolerance on every checked color. A table that was baked at any smaller allowed size wouldn't be.
-- Given sensible arguments, a bake fails only if no allowed size is good enough. The color that a bake reports, either way, is the worst of those checked.
-- No numbers make the library panic.
+- Each pixel of a buffer gets exactly what that color would get by itself, and its alpha is left alone. A buffer is refused exactly when it ends partway through a pixel, and is then unchanged.
+- The checked colors are all of those that are listed above, and no others. [checked.stet](checked.stet) defines them, as floats.
+- A baked table has an allowed size, holds the stack's color at each grid point, and is within the tolerance on every checked color. A table that was baked at any smaller allowed size wouldn't be. That says nothing of a smaller table whose entries were fitted some other way.
+- Given sensible arguments, a bake fails only if no allowed size is good enough. Otherwise it's refused, and names an argument that's wrong.
+- The color that a bake reports, either way, is the worst of those checked, and what it says the stack and the table make of that color is right.
+- No numbers make the library panic. Checking a table, applying one and baking always end.
+
+The proofs are about the Stet code, and don't cover time or memory. They assume that the tool passes valid pointers, and leaves the processor's floating-point mode at its default, with no flushing to zero and no traps.
 
 ## What's only tested
-- That the interpolation is tetrahedral. It's compared with a plain model, and the proofs about baking take it as it is.
-- That the checked colors lie where the list above says.
-- That a refusal gives the right reason and position.
-- The C++ header, including that a lack of memory throws `std::bad_alloc`. test/hosts.sh runs those tests and the demo.
+- That a mapped channel stays within the range of the table's entries, and that a grid point gets exactly its entry where a float can hold that point.
+- That the scattered colors are spread evenly. They reach every cell of a 33-point table.
+- The wording of the messages.
+- The C++ header and the built library: that arguments and results cross unchanged, that threads can share tables, that nothing leaks, and that a lack of memory throws `std::bad_alloc`. test/hosts.sh runs those tests and the demo.
+
+The interpolation is also compared with a second, plain model, at sizes 2 to 7, 17, 32, 33, 64 and 65.
+
+## What's checked at run time
+A `Layout` that's neither `rgb` nor `rgba` is refused as the call enters the library, and throws `std::invalid_argument`.

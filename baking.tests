@@ -117,3 +117,24 @@ test "an error on just one checked color is found, whichever kind it is" {
   expect worst.color == target
   expect worst.difference > 0.99
 }
+
+// This is the example in README.md of where the check stops. If a bake learns to find this entry,
+// change the README with the test.
+test "a later table's entry is missed if no checked color is sent near it" {
+  contrast = table_of(33, color => rgb(doubled(color.r), doubled(color.g), doubled(color.b)))
+  stray = rgb(21.0 / 64.0, 33.0 / 64.0, 41.0 / 64.0)
+  look =
+    table_of(65, color => if color == stray { rgb(color.r + 0.1, color.g, color.b) } else { color })
+  baked = bake([contrast, look], [17, 33, 65], 1.0 / 1023.0)
+  expect baked.lut.side() == 17
+  expect baked.worst.difference == 0.0
+
+  missed = rgb(0.4140625, 0.5078125, 0.5703125)
+  off_by = difference(map_color(look, map_color(contrast, missed)), map_color(baked.lut, missed))
+  expect (off_by - 0.1).abs() < 1e-7
+
+  // The same entry is found when its table comes first.
+  expect bake([look, contrast], [17], 1.0 / 1023.0) fails :no_size_is_enough(_)
+}
+
+fn doubled(channel: F32) -> F32 { (0.5 + 2.0 * (channel - 0.5)).clamp(0.0, 1.0) }

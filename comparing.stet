@@ -17,7 +17,8 @@ pub data Comparison { color: Rgb, from_stack: Rgb, from_table: Rgb, difference: 
 // - The grays, where an error is easiest to see.
 // - Its own grid points, and the middle of every edge of every tetrahedron, which is where it
 //   strays furthest from a smooth look.
-// - The grid points of each table in the stack, which is where a look has its sharp corners.
+// - A grid the size of each table in the stack. That's where the first table has its sharp corners,
+//   and where a later one has them if the tables before it move colors only a little.
 pub fn checked_colors(stack: [Table], size: TableSize) -> List<ColorSet> {
   claim result.has(:scattered) and result.has(:grays) and result.has(:grid(2 * size - 1))
   claim every lut in stack { result.has(:grid(lut.size)) }

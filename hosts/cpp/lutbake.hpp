@@ -141,6 +141,7 @@ struct Baked {
 
 // Returns the smallest table, of the allowed `sizes`, on which no channel of any checked color is more
 // than `tolerance` from what the stack gives. The stack's first table applies first.
+// A color that isn't checked can be off by any amount: see "Where a bake's check stops" in README.md.
 // Throws NoSizeIsEnough, or std::invalid_argument if an argument makes no sense.
 inline Baked bake(const std::vector<Table> &stack, const std::vector<std::int64_t> &sizes, double tolerance) {
   // The library reads the handles side by side. These only lend them, so they aren't dropped.
