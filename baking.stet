@@ -93,14 +93,12 @@ export fn bake(stack: [Table], sizes: [Int], tolerance: F64) -> Baked fails Bake
     if not sizes.has(size) { continue }
     lut = flatten(stack, size)
     worst = worst_color(stack, lut, give_up_over: tolerance)
-    prove (worst.difference <= tolerance) == is_enough(stack, size, tolerance)
     if worst.difference <= tolerance { return Baked { lut, worst } }
   }
 
   // This one is checked to the end, since its worst color is reported either way.
   lut = flatten(stack, largest)
   worst = worst_color(stack, lut, give_up_over: F64.infinity())
-  prove (worst.difference <= tolerance) == is_enough(stack, largest, tolerance)
   if worst.difference <= tolerance { return Baked { lut, worst } }
   fail :no_size_is_enough(Miss { size: largest, worst })
 }

@@ -91,7 +91,7 @@ pub fn worst_color(stack: [Table], lut: Table, give_up_over: F64) -> Comparison 
     }
 
     found = worst_in_set(stack, lut, set, give_up_over)
-    proof member_is_genuine(stack, lut, set, found)
+    proof member_is_genuine(stack, lut, set, found)  // A set holds only checked colors.
     if found.difference > give_up_over { return found }
     if found.difference > worst.difference { worst = found }
   }

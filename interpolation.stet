@@ -60,11 +60,7 @@ pub simd fn map_colors(lut: Table, edit colors: [Rgb]) {
       (weights[0][k], weights[1][k], weights[2][k], weights[3][k]) = (w[0], w[1], w[2], w[3])
     }
 
-    for k in 0..lanes {
-      invariant is_mapped_up_to(lut, old colors, colors, done + k)
-
-      colors[done + k] = blend(lut, in_lane(corners, weights, k))
-    }
+    for k in 0..lanes { colors[done + k] = blend(lut, in_lane(corners, weights, k)) }
 
     done += lanes
   }

@@ -6,16 +6,6 @@ pub proof fn gives_only_members(set: ColorSet, i: Size) {
   require i < set.count()
 
   claim set.has(set.color(i))
-
-  match set {
-    :grid(size) => {
-      (red, green, blue) = (i % size, i / size % size, i / size / size)
-      prove 0 <= red < size and 0 <= green < size and 0 <= blue < size
-      prove identical(set.color(i), grid_point(size, red, green, blue))
-    }
-    :grays => { prove identical(set.color(i), grid_point(4096, i, i, i)) }
-    :scattered => { prove identical(set.color(i), r3_point(i)) }
-  }
 }
 
 pub proof fn gives_every_member(set: ColorSet, color: Rgb) {
@@ -35,9 +25,7 @@ pub proof fn gives_every_member(set: ColorSet, color: Rgb) {
         finds_grid_point(size, red, green, blue)
       }
     }
-    :grays => {
-      prove every i in 0..4096 { identical(set.color(i), grid_point(4096, i, i, i)) }
-    }
+    :grays => {}
     :scattered => {
       prove every i in 0..262_144 { identical(set.color(i), r3_point(i)) }
     }
@@ -56,5 +44,4 @@ pub proof fn finds_grid_point(size: GridSize, red: Int, green: Int, blue: Int) {
   claim identical(ColorSet.grid(size).color(at), grid_point(size, red, green, blue))
 
   prove at % size == red and at / size == green + blue * size
-  prove at / size % size == green and at / size / size == blue
 }

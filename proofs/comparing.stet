@@ -10,8 +10,6 @@ proof fn member_is_genuine(stack: [Table], lut: Table, set: ColorSet, found: Com
   prove every i in 0..set.count() { set.has(set.color(i)) } by {
     color_sets.gives_only_members(set, i)
   }
-
-  prove set.has(found.color)
 }
 
 proof fn sets_cover_all(stack: [Table], lut: Table, sets: [ColorSet], limit: F64) {

@@ -10,17 +10,25 @@ pub proof fn identity_keeps_colors(lut: Table, color: Rgb) {
   size = lut.size
   (x, y, z) = (cell_of(color.r, size), cell_of(color.g, size), cell_of(color.b, size))
   (r, g, b) = (offset_of(color.r, size), offset_of(color.g, size), offset_of(color.b, size))
-  lies_in_cell(color.r, size)
-  lies_in_cell(color.g, size)
-  lies_in_cell(color.b, size)
+  lies_in_cell(color.r, size)  // Red is where its cell and offset say,
+  lies_in_cell(color.g, size)  // and so is green,
+  lies_in_cell(color.b, size)  // and blue.
+
   (black, white) = (lut.at(x, y, z), lut.at(x + 1, y + 1, z + 1))
   (red, cyan) = (lut.at(x + 1, y, z), lut.at(x, y + 1, z + 1))
   (green, magenta) = (lut.at(x, y + 1, z), lut.at(x + 1, y, z + 1))
   (blue, yellow) = (lut.at(x, y, z + 1), lut.at(x + 1, y + 1, z))
-  prove holds_own_color(lut, x, y, z) and holds_own_color(lut, x + 1, y + 1, z + 1)
-  prove holds_own_color(lut, x + 1, y, z) and holds_own_color(lut, x, y + 1, z + 1)
-  prove holds_own_color(lut, x, y + 1, z) and holds_own_color(lut, x + 1, y, z + 1)
-  prove holds_own_color(lut, x, y, z + 1) and holds_own_color(lut, x + 1, y + 1, z)
+
+  // All eight corners of the cell hold their own colors.
+  prove holds_own_color(lut, x, y, z)
+    and holds_own_color(lut, x + 1, y + 1, z + 1)
+    and holds_own_color(lut, x + 1, y, z)
+    and holds_own_color(lut, x, y + 1, z + 1)
+    and holds_own_color(lut, x, y + 1, z)
+    and holds_own_color(lut, x + 1, y, z + 1)
+    and holds_own_color(lut, x, y, z + 1)
+    and holds_own_color(lut, x + 1, y + 1, z)
+
   if r >= g >= b {
     climbs(size, x, color.r, 1, r, g, b, black.r, red.r, yellow.r, white.r)
     climbs(size, y, color.g, 2, r, g, b, black.g, red.g, yellow.g, white.g)
