@@ -27,6 +27,19 @@ test "a small size is found even if larger ones fail" {
   expect bake([peaked], [2, 4, 6, 8], 0.001) fails :no_size_is_enough(Miss { size: 8, .. })
 }
 
+// Turns a PQ signal into nits, from 0 to 10,000.
+fn nits(signal: F32) -> F32 {
+  power = F64(signal).pow(1.0 / 78.84375)
+  F32(10_000.0 * (max(power - 0.8359375, 0.0) / (18.8515625 - 18.6875 * power)).pow(6.277394636))
+}
+
+test "a table is good enough at its own size, even if a float can't hold its grid points" {
+  hdr = table_of(32, color => rgb(nits(color.r), nits(color.g), nits(color.b)))
+  baked = bake([hdr], [17, 32], each(1.0 / 1023.0, 0.0))
+  expect baked.worst.difference == 0.0
+  expect baked.lut.colors() == hdr.colors()
+}
+
 test "when no size is good enough, the worst color is reported" {
   // This dent is wider than the deeper one, so a search that gave up early would report it.
   dented = table_of(9, color => {
