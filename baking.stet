@@ -59,6 +59,12 @@ export fn bake(stack: [Table], sizes: [Int], tolerance: F64) -> Baked fails Bake
     }
   }
 
+  // A lone table is never refused or made larger if its own size is allowed. The claims above judge
+  // a size by `flatten`, so they would still hold if that lost something.
+  claim if makes_sense and stack.size == 1 and sizes.has(stack[0].size) {
+    succeeds and result.lut.size <= stack[0].size
+  }
+
   claim if succeeds { is_flattened(stack, result.lut) }
   claim if succeeds and has_neutral_grays(stack) { result.lut.has_neutral_grays() }
 
