@@ -11,7 +11,7 @@
 2. Grays stay exactly gray through any table whose own grays are neutral, and through a table that's baked from such tables.
 3. A pixel gets the color that tetrahedral interpolation gives, and never becomes NaN or infinite.
 4. A baked table is within my tolerance of the stack on every color that's checked, including colors between its grid points.
-5. No smaller allowed size would have been good enough.
+5. No smaller allowed size would have been good enough. A lone table is always good enough at its own size.
 6. If no allowed size is good enough, I get no table. I'm told so, and shown the color that's worst.
 7. No numbers that I pass in crash the grading tool.
 
@@ -19,7 +19,7 @@
 - The allowed sizes may be in any order, and may repeat. One that's outside 2 to 256 refuses the whole bake.
 - A bake is refused if its stack is empty, no sizes are allowed, or the tolerance is negative or NaN.
 - A difference that equals the tolerance is within it. An infinite tolerance gives the smallest allowed size.
-- Rounding counts as a difference, so a tolerance of 0 can fail even for one table at its own size.
+- Rounding counts as a difference. So a tolerance as fine as the last digits of a float can fail even where one table could match the stack, as with an identity followed by a 32-point table.
 - A table with several faults is refused for the first of these: its size, its count of numbers, its first number that isn't finite.
 - A table whose grays are tinted isn't damaged, since a look may tint them on purpose.
 - Pixels with alpha are mapped as they are, so the tool has to undo any premultiplying first.

@@ -40,7 +40,7 @@ int main() {
 - **A table is damaged** if it doesn't have 2 to 256 points on a side, has the wrong count of numbers, or holds a NaN or an infinity.
 - **Out-of-range values.** Each table clamps the channels that it's given to 0..1, and counts a NaN as 0. Its entries may be outside 0..1, and what it gives isn't clamped.
 - **Color difference** is the most that any one channel differs, in the units of the last table's output. It isn't perceptual, since the library doesn't know the screen's encoding.
-- **A baked table** has the stack's own color at each grid point.
+- **A baked table** has the stack's own color at each grid point. If it's the size of the first table, those colors start from that table's entries, so a lone table comes back unchanged at its own size.
 - **The checked colors** are put into both the stack's first table and the baked one. They are:
   - the baked table's grid points, and the middles of its edges, faces and cells
   - the colors of a grid of the same size as each table in the stack
@@ -68,6 +68,7 @@ These hold for every size of table, and for any numbers.
 - The checked colors are all of those that are listed above, and no others. [checked.stet](checked.stet) defines them, as floats.
 - A baked table has an allowed size, holds the stack's color at each grid point, and is within the tolerance on every checked color. A table that was baked at any smaller allowed size wouldn't be. That says nothing of a smaller table whose entries were fitted some other way.
 - Given sensible arguments, a bake fails only if no allowed size is good enough. Otherwise it's refused, and names an argument that's wrong.
+- A lone table whose own size is allowed is always baked, to that size or a smaller one, even at a tolerance of 0.
 - The color that a bake reports, either way, is the worst of those checked, and what it says the stack and the table make of that color is right.
 - No numbers make the library panic. Checking a table, applying one and baking always end.
 

@@ -1,6 +1,10 @@
 // Bakes a stack into the smallest table that keeps its look.
 
-import ./comparing { Comparison, is_genuine, keeps_look, worst_color }
+part proofs/baking
+
+import ./comparing { Comparison, comparison_at, is_genuine, keeps_look, worst_color }
+import ./interpolation { map_color }
+import ./rgb { Rgb }
 import ./stacks { flatten, has_neutral_grays, is_flattened }
 import ./tables { Table, TableSize }
 
@@ -63,6 +67,8 @@ export fn bake(stack: [Table], sizes: [Int], tolerance: F64) -> Baked fails Bake
   // a size by `flatten`, so they would still hold if that lost something.
   claim if makes_sense and stack.size == 1 and sizes.has(stack[0].size) {
     succeeds and result.lut.size <= stack[0].size
+  } by {
+    fits_own_size(stack, tolerance)
   }
 
   claim if succeeds { is_flattened(stack, result.lut) }

@@ -19,12 +19,22 @@ pub spec fn has_neutral_grays(stack: [Table]) -> Bool {
   every lut in stack { lut.has_neutral_grays() }
 }
 
+// The stack's color at a point of a grid. A float can't hold most such points, so if the grid is
+// the first table's own, that table gives its entry, and not the color of the nearest float.
+pub spec fn at_grid_point(stack: [Table], size: Int, red: Int, green: Int, blue: Int) -> Rgb {
+  if stack.size > 0 and stack[0].size == size {
+    through(stack[1..], stack[0].at(red, green, blue))
+  } else {
+    through(stack, grid_point(size, red, green, blue))
+  }
+}
+
 // Whether a table has the stack's own color at each of its grid points.
 pub spec fn is_flattened(stack: [Table], lut: Table) -> Bool {
   every red in 0..lut.size {
     every green in 0..lut.size {
       every blue in 0..lut.size {
-        identical(lut.at(red, green, blue), through(stack, grid_point(lut.size, red, green, blue)))
+        identical(lut.at(red, green, blue), at_grid_point(stack, lut.size, red, green, blue))
       }
     }
   }
@@ -42,15 +52,11 @@ pub fn flatten(stack: [Table], size: TableSize) -> Table {
   proved require stack.size > 0
 
   claim result.size == size
-  claim every i, entry in result.entries {
-    identical(tables.color_of(entry), through(stack, ColorSet.grid(size).color(i)))
-  }
-
   claim is_flattened(stack, result) by {
     prove every red in 0..size {
       every green in 0..size {
         every blue in 0..size {
-          identical(result.at(red, green, blue), through(stack, grid_point(size, red, green, blue)))
+          identical(result.at(red, green, blue), at_grid_point(stack, size, red, green, blue))
         }
       }
     } by {
@@ -67,7 +73,12 @@ pub fn flatten(stack: [Table], size: TableSize) -> Table {
   }
 
   grid = ColorSet.grid(size)
-  var entries = List.filled_by(grid.count(), i => grid.color(i))
-  map_through(stack, edit entries)
+  var (entries, rest) = if stack[0].size == size {
+    (stack[0].colors(), stack[1..])
+  } else {
+    (List.filled_by(grid.count(), i => grid.color(i)), stack)
+  }
+
+  map_through(rest, edit entries)
   Table.of_colors(size, entries)
 }

@@ -22,6 +22,14 @@ test "each entry is the stack's color at its grid point" (size: SmallSize, seed:
   }
 }
 
+test "on the first table's own grid, its entries go on unchanged" (size: SmallSize, seed: Int) {
+  var rng = random.new(seed)
+  (camera, look) = (random_table(size, edit rng), random_table(3, edit rng))
+  expect flatten([camera], size).colors() == camera.colors()
+  expect flatten([camera, look], size).colors()
+    == camera.colors().map(entry => map_color(look, entry))
+}
+
 test "grays stay gray through a flattened neutral stack" (size: SmallSize, seed: Int) {
   var rng = random.new(seed)
   flat = flatten([random_neutral_table(3, edit rng), random_neutral_table(6, edit rng)], size)

@@ -1,0 +1,48 @@
+// The proof that a lone table is good enough at its own size.
+
+part of baking
+
+proof fn fits_own_size(stack: [Table], tolerance: F64) {
+  require stack.size == 1, tolerance >= 0.0
+
+  claim is_enough(stack, stack[0].size, tolerance)
+
+  (lut, flat) = (stack[0], flatten(stack, stack[0].size))
+  prove every red in 0..lut.size {
+    every green in 0..lut.size {
+      every blue in 0..lut.size {
+        identical(lut.at(red, green, blue), flat.at(red, green, blue))
+      }
+    }
+  } by {
+    prove identical(
+      flat.at(red, green, blue),
+      stacks.at_grid_point(stack, lut.size, red, green, blue),
+    )
+    prove identical(stacks.through(stack[1..], lut.at(red, green, blue)), lut.at(red, green, blue))
+  }
+
+  prove every color: Rgb { comparison_at(stack, flat, color).difference <= tolerance } by {
+    maps_alike(lut, flat, color)
+    prove identical(stacks.through(stack, color), map_color(lut, color))
+    differs_by_nothing(map_color(lut, color))
+  }
+}
+
+proof fn differs_by_nothing(color: Rgb) {
+  require color.is_finite()
+
+  claim rgb.difference(color, color) == 0.0
+}
+
+// A table's entries decide what it makes of every color.
+proof fn maps_alike(a: Table, b: Table, color: Rgb) {
+  require a.size == b.size
+  require every red in 0..a.size {
+    every green in 0..a.size {
+      every blue in 0..a.size { identical(a.at(red, green, blue), b.at(red, green, blue)) }
+    }
+  }
+
+  claim identical(map_color(a, color), map_color(b, color))
+}
