@@ -243,6 +243,17 @@ static void running_out_of_memory_throws_and_harms_no_table() {
   EXPECT(large.numbers() == numbers_of(65, unchanged));
 }
 
+static void a_bake_that_runs_out_of_memory_gives_back_what_it_had() {
+  Table table(17, numbers_of(17, red_squared));
+  const long before = live_blocks;
+
+  // There's room for the colors of a 65-point grid, but not for the table that's made of them.
+  largest_block = 4'000'000;
+  thrown_by<std::bad_alloc>([&] { lutbake::bake({table}, {65}, 0.1); });
+  largest_block = SIZE_MAX;
+  EXPECT(live_blocks == before);
+}
+
 int main() {
   lutbake_use_allocator(&counting_allocator);
   a_table_keeps_its_own_copy_of_the_numbers();
@@ -260,5 +271,6 @@ int main() {
   EXPECT(live_blocks == 0);
 
   running_out_of_memory_throws_and_harms_no_table();
+  a_bake_that_runs_out_of_memory_gives_back_what_it_had();
   std::puts("The C++ tests passed.");
 }
