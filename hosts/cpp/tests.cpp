@@ -213,9 +213,12 @@ static void the_largest_table_is_checked_and_baked() {
   EXPECT(std::abs(out.g - 0.25) < 1e-7 && std::abs(out.b - 0.75) < 1e-7);
 }
 
-// An allocator for the library that counts its blocks, and can be made to refuse large ones.
+// The library's blocks and C++'s own are counted. They can be refused by their size, or after so many more.
 static std::atomic<long> live_blocks{0};
 static std::size_t largest_block = SIZE_MAX;
+static std::atomic<std::int64_t> grants_left{INT64_MAX};
+
+static bool is_granted(std::size_t size) { return size <= largest_block && grants_left-- > 0; }
 
 static void *counted(void *block) {
   if (block) live_blocks++;
@@ -223,14 +226,23 @@ static void *counted(void *block) {
 }
 
 static const lutbake_Allocator counting_allocator = {
-    [](std::size_t size) { return size > largest_block ? nullptr : counted(std::malloc(size)); },
-    [](std::size_t size) { return size > largest_block ? nullptr : counted(std::calloc(1, size)); },
-    [](void *block, std::size_t size) { return size > largest_block ? nullptr : std::realloc(block, size); },
+    [](std::size_t size) { return is_granted(size) ? counted(std::malloc(size)) : nullptr; },
+    [](std::size_t size) { return is_granted(size) ? counted(std::calloc(1, size)) : nullptr; },
+    [](void *block, std::size_t size) { return is_granted(size) ? std::realloc(block, size) : nullptr; },
     [](void *block) {
       if (block) live_blocks--;
       std::free(block);
     },
 };
+
+// If these were inlined, gcc would warn that a block from `new` goes to `free`.
+[[gnu::noinline]] void *operator new(std::size_t size) {
+  if (void *block = counting_allocator.allocate(size)) return block;
+  throw std::bad_alloc();
+}
+
+[[gnu::noinline]] void operator delete(void *block) noexcept { counting_allocator.release(block); }
+void operator delete(void *block, std::size_t) noexcept { operator delete(block); }
 
 static void running_out_of_memory_throws_and_harms_no_table() {
   Table table(17, numbers_of(17, red_squared)), large(65, numbers_of(65, unchanged));
@@ -254,6 +266,37 @@ static void a_bake_that_runs_out_of_memory_gives_back_what_it_had() {
   EXPECT(live_blocks == before);
 }
 
+// Has memory run out at the first block that `call` asks for, then at the second, and so on until it gets them all.
+template <class Call>
+static void run_out_of_memory_at_each_block(Call call) {
+  const long before = live_blocks;
+  for (std::int64_t grants = 0;; grants++) {
+    grants_left = grants;
+    bool threw = false;
+    try {
+      call();
+    } catch (const std::bad_alloc &) {
+      threw = true;
+    }
+    bool ran_out = grants_left.exchange(INT64_MAX) < 0;
+    EXPECT(live_blocks == before);
+    EXPECT(ran_out || !threw);
+    if (!ran_out) return;
+  }
+}
+
+static void no_call_leaks_or_gives_a_wrong_answer_wherever_memory_runs_out() {
+  const std::vector<float> numbers = numbers_of(9, dented);
+  const Table table(9, numbers);
+  run_out_of_memory_at_each_block([&] { EXPECT(Table(9, numbers).numbers() == numbers); });
+  run_out_of_memory_at_each_block([&] { EXPECT(lutbake::bake({table}, {2, 9}, 0.25).table.numbers() == numbers); });
+  run_out_of_memory_at_each_block([&] {
+    EXPECT(is_the_dent(thrown_by<lutbake::NoSizeIsEnough>([&] { lutbake::bake({table}, {2, 3}, 0.25); }).worst));
+  });
+  run_out_of_memory_at_each_block([&] { thrown_by<lutbake::DamagedTable>([&] { Table(8, numbers); }); });
+  run_out_of_memory_at_each_block([&] { thrown_by<std::invalid_argument>([&] { lutbake::bake({table}, {2}, -1); }); });
+}
+
 int main() {
   lutbake_use_allocator(&counting_allocator);
   a_table_keeps_its_own_copy_of_the_numbers();
@@ -268,9 +311,9 @@ int main() {
   every_table_of_a_long_stack_is_baked_even_a_repeated_one();
   threads_bake_from_one_stack_at_the_same_time();
   the_largest_table_is_checked_and_baked();
-  EXPECT(live_blocks == 0);
-
   running_out_of_memory_throws_and_harms_no_table();
+  no_call_leaks_or_gives_a_wrong_answer_wherever_memory_runs_out();
   a_bake_that_runs_out_of_memory_gives_back_what_it_had();
+  EXPECT(live_blocks == 0);
   std::puts("The C++ tests passed.");
 }
