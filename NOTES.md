@@ -23,4 +23,4 @@
 - A table with several faults is refused for the first of these: its size, its count of numbers, its first number that isn't finite.
 - A table whose grays are tinted isn't damaged, since a look may tint them on purpose.
 - Pixels with alpha are mapped as they are, so the tool has to undo any premultiplying first.
-- If memory runs out, the call throws and every table stays usable, but the call's own scratch memory isn't freed.
+- If memory runs out, the call frees all that it had taken and throws, and every table stays usable.

@@ -78,7 +78,7 @@ The proofs are about the Stet code, and don't cover time or memory. They assume 
 - That a mapped channel stays within the range of the table's entries, and that a grid point gets exactly its entry where a float can hold that point.
 - That the scattered colors are spread evenly. They reach every cell of a 33-point table.
 - The wording of the messages.
-- The C++ header and the built library: that arguments and results cross unchanged, that threads can share tables, that nothing leaks, and that a lack of memory throws `std::bad_alloc`. test/hosts.sh runs those tests and the demo.
+- The C++ header and the built library: that arguments and results cross unchanged, that threads can share tables, and that a lack of memory throws `std::bad_alloc`. Nothing leaks in those tests, wherever memory runs out. test/hosts.sh runs those tests and the demo.
 
 The interpolation is also compared with a second, plain model, at sizes 2 to 7, 17, 32, 33, 64 and 65.
 

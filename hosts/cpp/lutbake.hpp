@@ -8,6 +8,7 @@
 #include <new>
 #include <stdexcept>
 #include <string>
+#include <utility>
 #include <vector>
 
 // The C types are hidden otherwise, and gcc then warns of every class that holds one.
@@ -32,12 +33,19 @@ inline void require_returned(lutbake_TryStatus status) {
   if (status != lutbake_RETURNED) throw std::invalid_argument(lutbake_stopped());
 }
 
+// Owns all that a call allocates, including its result. Without one, a call that's stopped would leak.
+struct Heap : lutbake_Heap {
+  Heap() : lutbake_Heap() {}
+  Heap(const Heap &) = delete;
+  ~Heap() { lutbake_free_heap(this); }
+};
+
 template <class Reason>
 std::string message_of(lutbake_TryStatus (*describe)(lutbake_Heap *, const Reason *, lutbake_Text *),
                        const Reason &reason) {
+  Heap heap;
   lutbake_Text text;
-  require_returned(describe(nullptr, &reason, &text));
-  std::unique_ptr<lutbake_Text, void (*)(lutbake_Text *)> owner(&text, lutbake_drop_Text);
+  require_returned(describe(&heap, &reason, &text));
   return std::string(text.data, text.size);
 }
 
@@ -67,10 +75,12 @@ class Table {
   // Checks and copies the red, green and blue of each grid point, with red changing fastest and blue
   // slowest. Throws DamagedTable.
   Table(std::int64_t size, const float *numbers, std::size_t count) {
+    auto owner = std::make_shared<Owner>();
     lutbake_TableOrDamage made;
-    detail::require_returned(lutbake_try_Table_new(nullptr, size, {numbers, count}, &made));
+    detail::require_returned(lutbake_try_Table_new(&owner->heap, size, {numbers, count}, &made));
     if (made.kind == lutbake_TableOrDamage_failed) throw DamagedTable(made.failed);
-    owner_ = adopt(made.ok);
+    owner->handle = made.ok;
+    owner_ = owner;
   }
 
   Table(std::int64_t size, const std::vector<float> &numbers) : Table(size, numbers.data(), numbers.size()) {}
@@ -84,9 +94,9 @@ class Table {
 
   // The table's numbers, in the order that the constructor takes them.
   std::vector<float> numbers() const {
+    detail::Heap heap;
     lutbake_RgbList colors;
-    detail::require_returned(lutbake_try_Table_colors(nullptr, handle(), &colors));
-    std::unique_ptr<lutbake_RgbList, void (*)(lutbake_RgbList *)> owner(&colors, lutbake_drop_RgbList);
+    detail::require_returned(lutbake_try_Table_colors(&heap, handle(), &colors));
     std::vector<float> all;
     all.reserve(3 * colors.size);
     for (std::size_t i = 0; i < colors.size; i++) {
@@ -109,24 +119,13 @@ class Table {
  private:
   friend Baked bake(const std::vector<Table> &, const std::vector<std::int64_t> &, double);
 
-  explicit Table(lutbake_Table made) : owner_(adopt(made)) {}
-
+  // A table, and the heap of the call that made it.
   struct Owner {
-    explicit Owner(lutbake_Table made) : handle(made) {}
-    Owner(const Owner &) = delete;
-    ~Owner() { lutbake_drop_Table(&handle); }
-
+    detail::Heap heap;
     lutbake_Table handle;
   };
 
-  static std::shared_ptr<const Owner> adopt(lutbake_Table made) {
-    try {
-      return std::make_shared<Owner>(made);
-    } catch (...) {
-      lutbake_drop_Table(&made);
-      throw;
-    }
-  }
+  explicit Table(std::shared_ptr<const Owner> owner) : owner_(std::move(owner)) {}
 
   const lutbake_Table *handle() const { return &owner_->handle; }
 
@@ -148,10 +147,14 @@ inline Baked bake(const std::vector<Table> &stack, const std::vector<std::int64_
   std::vector<lutbake_Table> lent;
   for (const Table &table : stack) lent.push_back(*table.handle());
 
+  auto owner = std::make_shared<Table::Owner>();
   lutbake_BakedOrBakeFailure ended;
   detail::require_returned(
-      lutbake_try_bake(nullptr, {lent.data(), lent.size()}, {sizes.data(), sizes.size()}, tolerance, &ended));
-  if (ended.kind == lutbake_BakedOrBakeFailure_ok) return {Table(ended.ok.lut), ended.ok.worst};
+      lutbake_try_bake(&owner->heap, {lent.data(), lent.size()}, {sizes.data(), sizes.size()}, tolerance, &ended));
+  if (ended.kind == lutbake_BakedOrBakeFailure_ok) {
+    owner->handle = ended.ok.lut;
+    return {Table(owner), ended.ok.worst};
+  }
 
   std::string message = detail::message_of(lutbake_try_BakeFailure_message, ended.failed);
   if (ended.failed.kind != lutbake_BakeFailure_no_size_is_enough) throw std::invalid_argument(message);
