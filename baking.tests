@@ -61,6 +61,18 @@ test "when no size is good enough, the worst color is reported" {
   panic("it was baked")
 }
 
+// Returns why a table that has `base` at its corners and `peak` elsewhere can't be baked to size 2.
+fn miss_of(base: F32, peak: F32, tolerance: F64) -> BakeFailure {
+  peaked = table_of(3, color => gray(if color.r == 0.5 { peak } else { base }))
+  _ = bake([peaked], [2], tolerance) catch failure { return failure }
+  panic("it was baked")
+}
+
+test "a miss isn't said to be off by just the tolerance, or by infinity" {
+  expect miss_of(0.0, 0.1, 0.1).message().ends_with(" is off by 0.10000000149011612")
+  expect miss_of(-3e38, 3e38, 0.1).message().ends_with(" is off by 6.0000000109955115e+38")
+}
+
 test "bad arguments are refused" {
   stack = [squared()]
   expect bake([], [2], 1.0) fails :empty_stack
