@@ -73,6 +73,19 @@ test "a miss isn't said to be off by just the tolerance, or by infinity" {
   expect miss_of(-3e38, 3e38, 0.1).message().ends_with(" is off by 6.0000000109955115e+38")
 }
 
+test "the numbers in a miss's message read back as exactly those of the miss" (miss: Miss) {
+  message = BakeFailure.no_size_is_enough(miss).message()
+  (color, off_by) = (miss.worst.color, miss.worst.difference)
+  if not color.is_finite() or not off_by.is_finite() { return }  // No bake reports such a miss.
+
+  [size, r, g, b, shown] = message.split_in(ascii_set(" (),"))
+      .filter(word => word.to_float() is not none)
+    else panic("{message}")
+  expect size.to_int() == miss.size
+  expect (r.to_f32(), g.to_f32(), b.to_f32()) == (color.r, color.g, color.b)
+  expect shown.to_float() == off_by
+}
+
 test "bad arguments are refused" {
   stack = [squared()]
   expect bake([], [2], 1.0) fails :empty_stack
