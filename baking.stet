@@ -34,7 +34,7 @@ export fn BakeFailure.message(self) -> Text {
     :bad_size(size) => tables.Damage.bad_size(size).message()
     :bad_tolerance(tolerance) => "the tolerance has to be 0 or more, not {tolerance}"
     :no_size_is_enough(Miss { size, worst }) => {
-      (color, off_by) = (worst.color, F32(worst.difference))
+      (color, off_by) = (worst.color, worst.difference)
       "no allowed size is good enough: at size {size}, the color {color} is off by {off_by}"
     }
   }
