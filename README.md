@@ -72,12 +72,13 @@ These hold for every size of table, and for any numbers.
 - The color that a bake reports, either way, is the worst of those checked, and what it says the stack and the table make of that color is right.
 - No numbers make the library panic. Checking a table, applying one and baking always end.
 
-The proofs are about the Stet code, and don't cover time or memory. They assume that the tool passes valid pointers, and leaves the processor's floating-point mode at its default, with no flushing to zero and no traps.
+The proofs are about the Stet code, and don't cover time or memory. They assume that the tool passes valid pointers, and that the generated C puts the processor in its default floating-point mode for each call.
 
 ## What's only tested
 - That a mapped channel stays within the range of the table's entries, and that a grid point gets exactly its entry where a float can hold that point.
 - That the scattered colors are spread evenly. They reach every cell of a 33-point table.
-- The wording of the messages.
+- The wording of the messages, and that a miss's message gives its numbers exactly.
+- That the tool's rounding mode changes no result, and on x86-64 nor does flushing to zero or trapping. There the tool is also seen to get its mode back.
 - The C++ header and the built library: that arguments and results cross unchanged, that threads can share tables, and that a lack of memory throws `std::bad_alloc`. Nothing leaks in those tests, wherever memory runs out. test/hosts.sh runs those tests and the demo.
 
 The interpolation is also compared with a second, plain model, at sizes 2 to 7, 17, 32, 33, 64 and 65.

@@ -1,9 +1,13 @@
 // Tests the built library as a C++ program sees it.
 #include <atomic>
+#include <cfenv>
 #include <cmath>
 #include <cstdio>
 #include <cstdlib>
 #include <thread>
+#ifdef __x86_64__
+#include <xmmintrin.h>
+#endif
 
 #include "lutbake.hpp"
 
@@ -201,6 +205,45 @@ static void threads_bake_from_one_stack_at_the_same_time() {
   for (std::thread &thread : threads) thread.join();
 }
 
+// Returns what each call makes of subnormals, NaNs and numbers that need rounding, between `enter` and `leave`.
+template <class Enter, class Leave>
+static std::vector<float> results_between(Enter enter, Leave leave) {
+  auto faint = [](Rgb color) { return Rgb{color.r * 1e-40f, color.g * color.b / 3, 3e38f * color.b}; };
+  const std::vector<float> numbers = numbers_of(4, faint);
+  std::vector<float> results = numbers_of(5, [](Rgb color) { return Rgb{color.r / 3, color.g * 1e-40f, color.b}; });
+  results[0] = results[results.size() - 1] = NAN;
+
+  enter();
+  Table table(4, numbers);
+  table.apply(results.data(), results.size());
+  Rgb one = table.map({0.3f, 0.7f, NAN});
+  std::vector<float> baked = lutbake::bake({table}, {6}, INFINITY).table.numbers();
+  thrown_by<std::invalid_argument>([&] { lutbake::bake({table}, {6}, NAN); });
+  leave();
+
+  results.insert(results.end(), {one.r, one.g, one.b});
+  results.insert(results.end(), baked.begin(), baked.end());
+  return results;
+}
+
+static void the_tools_floating_point_mode_changes_no_result_and_is_kept() {
+  const std::vector<float> wanted = results_between([] {}, [] {});
+  for (int rounding : {FE_UPWARD, FE_DOWNWARD, FE_TOWARDZERO}) {
+    EXPECT(wanted == results_between([&] { std::fesetround(rounding); }, [] { std::fesetround(FE_TONEAREST); }));
+  }
+
+#ifdef __x86_64__
+  const unsigned usual = _mm_getcsr(), flushing = 0x9fc0, trapping = 0, rounding_up = 0x5f80;
+  for (unsigned mode : {flushing, trapping, rounding_up}) {
+    auto leave = [&] {
+      EXPECT((_mm_getcsr() & ~_MM_EXCEPT_MASK) == mode);
+      _mm_setcsr(usual);
+    };
+    EXPECT(wanted == results_between([&] { _mm_setcsr(mode); }, leave));
+  }
+#endif
+}
+
 static void the_largest_table_is_checked_and_baked() {
   Table table(256, numbers_of(256, red_squared));
   lutbake::Baked baked = lutbake::bake({table}, {2, 255, 256}, 1e-6);
@@ -310,6 +353,7 @@ int main() {
   a_bake_reports_all_of_its_worst_comparison_either_way();
   every_table_of_a_long_stack_is_baked_even_a_repeated_one();
   threads_bake_from_one_stack_at_the_same_time();
+  the_tools_floating_point_mode_changes_no_result_and_is_kept();
   the_largest_table_is_checked_and_baked();
   running_out_of_memory_throws_and_harms_no_table();
   no_call_leaks_or_gives_a_wrong_answer_wherever_memory_runs_out();
