@@ -83,7 +83,6 @@ pub fn worst_color(stack: [Table], lut: Table, give_up_over: F64) -> Comparison 
 
   sets = checked_colors(stack, lut.size)
   var worst = worst_in_batch(stack, lut, :grays, 0)
-  proof member_is_genuine(stack, lut, :grays, worst)
   for done, set in sets {
     invariant worst.difference >= 0.0 and is_genuine(stack, lut, worst)
     invariant every earlier in sets[..done] {
