@@ -1,7 +1,8 @@
 # Notes
 
 ## Open questions about the spec
-- **Should a bake also check the colors that land on a later table's grid points?** The spec asks only for "the colors it checks, including ones between grid points". Today they're all chosen as inputs to the first table, so a bake can pass while a narrow feature of a later table is far outside the tolerance (README.md, "Where a bake's check stops"). Finding those colors means working backward through the earlier tables, which would slow a bake, and make some give a larger size or fail.
+- **Should a bake also check the colors that land on a later table's grid points?** The spec asks only for "the colors it checks, including ones between grid points". Today they're all chosen as inputs to the first table, so a bake can pass while a narrow feature of a later table is far outside the tolerance (README.md, "Where a bake's check stops"). With that section's contrast table, and its stray entry put at 200 random grid points, 91 of the bakes passed. Finding those colors means working backward through the earlier tables, which would slow a bake, and make some give a larger size or fail.
+- **Should a baked table's entries be fitted, and not sampled?** The spec asks for the smallest table, but doesn't say how it's filled. Today each entry is the stack's own color there, which keeps black and white exact. Fitted entries could sometimes pass at a smaller size, but would shift those. For example, x * x within 0.125 takes size 3 today, where x - 0.125 would do at size 2.
 - **Which sizes are allowed?** The spec doesn't say. The caller lists the sizes that a bake may use, since each camera or LUT box takes different ones. Every table has 2 to 256 points on a side, which is the range of the .cube format.
 - **Whose worst color is reported when no size is good enough?** That of the largest allowed size.
 - **Do tables need an input range of their own,** like DOMAIN_MIN and DOMAIN_MAX in a .cube file? The spec doesn't mention one, so every table covers 0 to 1, and the tool scales its pixels to that.

@@ -47,7 +47,7 @@ int main() {
   - all 4,096 grays of a 12-bit signal
   - 262,144 colors scattered through the cube, which are the same for every bake.
 
-On one core of a cloud machine, a 4K frame takes about 0.1 s, and so does baking three tables to size 65. The largest job, three tables of size 256 with every size allowed and none good enough, takes a minute and 1.4 GB.
+On one core of a cloud machine, a 4K frame takes about 0.1 s, and so does baking three tables to size 65. Three tables of size 256 with every size allowed take 1.4 GB, and about a minute if each size is plainly too small. They take ten minutes if the sizes fail only on one stray entry, since each is then checked almost to the end. A bake can't be interrupted, so allow only the sizes that you can use.
 
 ## Where a bake's check stops
 **The tolerance holds only on the checked colors. Nothing limits how far off another color can be,** and the worst color that a bake reports is just the worst of those.
