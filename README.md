@@ -79,7 +79,7 @@ The proofs are about the Stet code, and don't cover time or memory. They assume 
 - That the scattered colors are spread evenly. They reach every cell of a 33-point table.
 - The wording of the messages, and that a miss's message gives its numbers exactly.
 - That the tool's rounding mode changes no result, and on x86-64 nor does flushing to zero or trapping. There the tool is also seen to get its mode back.
-- The C++ header and the built library: that arguments and results cross unchanged, that threads can share tables, and that a lack of memory throws `std::bad_alloc`. Nothing leaks in those tests, wherever memory runs out. test/hosts.sh runs those tests and the demo.
+- The C++ header and the built library: that arguments and results cross unchanged, that threads can share tables, and that a lack of memory throws `std::bad_alloc`. Nothing leaks in those tests, even when memory runs out partway through a call. test/hosts.sh runs those tests and the demo.
 
 The interpolation is also compared with a second, plain model, at sizes 2 to 7, 17, 32, 33, 64 and 65.
 

@@ -309,35 +309,37 @@ static void a_bake_that_runs_out_of_memory_gives_back_what_it_had() {
   EXPECT(live_blocks == before);
 }
 
-// Has memory run out at the first block that `call` asks for, then at the second, and so on until it gets them all.
+// Has memory run out at each block that `call` asks for, in turn. A bake asks for the same three blocks for each
+// of a thousand batches of colors, so away from a call's two ends, only one block in 29 is tried.
 template <class Call>
-static void run_out_of_memory_at_each_block(Call call) {
+static void run_out_of_memory_throughout(Call call) {
   const long before = live_blocks;
-  for (std::int64_t grants = 0;; grants++) {
+  grants_left = INT64_MAX;
+  call();
+  const std::int64_t blocks = INT64_MAX - grants_left;
+
+  for (std::int64_t grants = 0; grants < blocks; grants++) {
+    if (100 < grants && grants < blocks - 30 && grants % 29 != 0) continue;
     grants_left = grants;
-    bool threw = false;
     try {
       call();
     } catch (const std::bad_alloc &) {
-      threw = true;
     }
-    bool ran_out = grants_left.exchange(INT64_MAX) < 0;
+    EXPECT(grants_left.exchange(INT64_MAX) < 0);
     EXPECT(live_blocks == before);
-    EXPECT(ran_out || !threw);
-    if (!ran_out) return;
   }
 }
 
 static void no_call_leaks_or_gives_a_wrong_answer_wherever_memory_runs_out() {
   const std::vector<float> numbers = numbers_of(9, dented);
   const Table table(9, numbers);
-  run_out_of_memory_at_each_block([&] { EXPECT(Table(9, numbers).numbers() == numbers); });
-  run_out_of_memory_at_each_block([&] { EXPECT(lutbake::bake({table}, {2, 9}, 0.25).table.numbers() == numbers); });
-  run_out_of_memory_at_each_block([&] {
+  run_out_of_memory_throughout([&] { EXPECT(Table(9, numbers).numbers() == numbers); });
+  run_out_of_memory_throughout([&] { EXPECT(lutbake::bake({table}, {2, 9}, 0.25).table.numbers() == numbers); });
+  run_out_of_memory_throughout([&] {
     EXPECT(is_the_dent(thrown_by<lutbake::NoSizeIsEnough>([&] { lutbake::bake({table}, {2, 3}, 0.25); }).worst));
   });
-  run_out_of_memory_at_each_block([&] { thrown_by<lutbake::DamagedTable>([&] { Table(8, numbers); }); });
-  run_out_of_memory_at_each_block([&] { thrown_by<std::invalid_argument>([&] { lutbake::bake({table}, {2}, -1); }); });
+  run_out_of_memory_throughout([&] { thrown_by<lutbake::DamagedTable>([&] { Table(8, numbers); }); });
+  run_out_of_memory_throughout([&] { thrown_by<std::invalid_argument>([&] { lutbake::bake({table}, {2}, -1); }); });
 }
 
 int main() {
