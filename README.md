@@ -38,9 +38,11 @@ int main() {
 
 ## How it decides
 - **A table is damaged** if it doesn't have 2 to 256 points on a side, has the wrong count of numbers, or holds a NaN or an infinity.
-- **Out-of-range values.** Each table clamps the channels that it's given to 0..1, and counts a NaN as 0. Its entries may be outside 0..1, and what it gives isn't clamped.
+- **Out-of-range values.** Every table covers 0 to 1. It has no input range of its own, like a .cube file's DOMAIN_MIN and DOMAIN_MAX, so the tool scales its pixels. Each table clamps the channels that it's given to 0..1, and counts a NaN as 0. Its entries may be outside 0..1, and what it gives isn't clamped.
 - **Color difference** is the most that any one channel differs, in the units of the last table's output. It isn't perceptual, since the library doesn't know the screen's encoding.
-- **A baked table** has the stack's own color at each grid point. If it's the size of the first table, those colors start from that table's entries, so a lone table comes back unchanged at its own size.
+- **A baked table** has the stack's own color at each grid point. If it's the size of the first table, those colors start from that table's entries, so a lone table comes back unchanged at its own size. Entries aren't fitted, which keeps black and white exact but can cost a size: x * x within 0.125 takes size 3, where x - 0.125 would do at size 2.
+- **The allowed sizes** are those that the caller lists, since each camera or LUT box takes different ones. Each is from 2 to 256, which is the range of the .cube format.
+- **If no size is good enough,** what's reported is about the largest allowed size, though a smaller one may have come closer.
 - **The checked colors** are put into both the stack's first table and the baked one. They are:
   - the baked table's grid points, and the middles of its edges, faces and cells
   - the colors of a grid of the same size as each table in the stack
@@ -52,7 +54,7 @@ On one core of a cloud machine, a 4K frame takes about 0.1 s, and so does baking
 ## Where a bake's check stops
 **The tolerance holds only on the checked colors. Nothing limits how far off another color can be,** and the worst color that a bake reports is just the worst of those.
 
-Every entry of the stack's first table is reached. A later table sees the checked colors only after the earlier tables have moved them, so they can miss its grid points, and a narrow feature there can go unseen. That's likeliest after a table that adds contrast, which spreads the checked colors apart.
+Every entry of the stack's first table is reached, but a bake doesn't search backward for the colors that land on a later table's grid points. A later table sees the checked colors only after the earlier tables have moved them, so they can miss its grid points, and a narrow feature there can go unseen. That's likeliest after a table that adds contrast, which spreads the checked colors apart.
 
 For example, take a 33-point table of clamp(0.5 + 2(x - 0.5)) on each channel, and then a 65-point identity with 0.1 added to red at grid point (21, 33, 41). With sizes 17, 33 and 65 and a tolerance of 1/1023, the bake gives size 17 and a worst difference of 0. Yet the color (0.4140625, 0.5078125, 0.5703125) is off by 0.1, which is about 100 times the tolerance.
 
