@@ -90,8 +90,7 @@ export fn bake(stack: [Table], sizes: [Int], tolerance: F64) -> Baked fails Bake
   claim if fails :bad_size(size) { sizes.has(size) and not (2 <= size <= 256) }
   claim if fails :bad_tolerance(named) { identical(named, tolerance) and not (tolerance >= 0.0) }
 
-  if stack.is_empty() { fail :empty_stack }
-  if tolerance.is_nan() or tolerance < 0.0 { fail :bad_tolerance(tolerance) }
+  check_stack_and_tolerance(stack, tolerance)
   largest = largest_of(sizes)
 
   // A larger table can be worse, if its grid misses a corner in the look that a smaller one's hits.
@@ -121,6 +120,11 @@ spec fn is_enough(stack: [Table], size: Int, tolerance: F64) -> Bool {
 
 spec fn is_worst(stack: [Table], lut: Table, worst: Comparison) -> Bool {
   is_genuine(stack, lut, worst) and keeps_look(stack, lut, worst.difference)
+}
+
+pub fn check_stack_and_tolerance(stack: [Table], tolerance: F64) fails BakeFailure {
+  if stack.is_empty() { fail :empty_stack }
+  if tolerance.is_nan() or tolerance < 0.0 { fail :bad_tolerance(tolerance) }
 }
 
 // Checks the allowed sizes, and returns the largest.

@@ -5,6 +5,7 @@
 must not panic
 
 import ./baking
+import ./frames
 import ./pixels
 import ./tables
 

@@ -39,7 +39,7 @@ spec fn is_applied(lut: Table, before: [F32], after: [F32], width: Int, done: In
   }
 }
 
-spec fn pixel(numbers: [F32], at: Int) -> Rgb {
+pub spec fn pixel(numbers: [F32], at: Int) -> Rgb {
   Rgb {
     r: numbers.get(at) else 0.0,
     g: numbers.get(at + 1) else 0.0,

@@ -1,6 +1,9 @@
-// Tables and colors for the tests, and a plain model of interpolation.
+// Tables, colors and frames for the tests, and plain models of interpolation and of comparing.
 
 import random
+import ./comparing { Comparison }
+import ./frames { Frame, FrameReport }
+import ./pixels { Layout, apply }
 import ./rgb { Rgb }
 import ./tables { Table }
 
@@ -71,4 +74,58 @@ pub fn model_color(lut: Table, color: Rgb) -> Rgb {
 fn entry_at(lut: Table, point: [Int]) -> [F64; 3] {
   entry = lut.entries[point[0] + lut.side() * (point[1] + lut.side() * point[2])]
   [entry[0], entry[1], entry[2]]
+}
+
+// An identity, but for one grid point. At size 2 it bakes to the identity.
+pub fn bump() -> Table {
+  table_of(3, color => if color == rgb(0.5, 0.0, 0.0) { rgb(0.75, 0.0, 0.0) } else { color })
+}
+
+// Four pixels on which the identity misses `bump` by 0, 0.125, 0.25 and 0.25.
+pub fn on_the_bump() -> List<F32> {
+  [0.0, 0.0, 1.0, 0.25, 0.0, 0.0, 0.5, 0.0, 0.0, 0.5, -3.0, F32.nan()]
+}
+
+pub fn rgb_frame(numbers: [F32]) -> Frame { Frame { numbers, layout: :rgb } }
+
+// Returns the numbers of a frame in which many pixels are `odd`, so that their differences tie.
+pub fn random_pixels(count: Int, layout: Layout, odd: Rgb, edit rng: random.Rng) -> List<F32> {
+  var numbers = List<F32>()
+  for _ in 0..count {
+    color = if rng.below(5) == 0 { odd } else { random_color(edit rng) }
+    numbers.extend([color.r, color.g, color.b])
+    if layout is :rgba { numbers.push(F32(rng.float())) }
+  }
+
+  numbers
+}
+
+// Applies the stack and the table to copies of the frame, as a colorist could, and compares them.
+pub fn model_comparisons(stack: [Table], lut: Table, frame: Frame) -> List<Comparison> {
+  var stacked = copy frame.numbers, single = copy frame.numbers
+  for step in stack {
+    apply(step, edit stacked, frame.layout) catch _ { panic("it's cut short") }
+  }
+
+  apply(lut, edit single, frame.layout) catch _ { panic("it's cut short") }
+
+  width = if frame.layout is :rgba { 4 } else { 3 }
+  List.filled_by(frame.numbers.size / width, i => {
+    at = i * width
+    Comparison {
+      color: color_at(frame.numbers, at),
+      from_stack: color_at(stacked, at),
+      from_table: color_at(single, at),
+      difference: [at, at + 1, at + 2].map(k => (F64(stacked[k]) - single[k]).abs()).sorted()[2],
+    }
+  })
+}
+
+fn color_at(numbers: [F32], at: Int) -> Rgb { rgb(numbers[at], numbers[at + 1], numbers[at + 2]) }
+
+pub fn model_report(all: [Comparison], tolerance: F64) -> FrameReport {
+  most = all.map(each => each.difference).sorted()[all.size - 1]
+  worst_position = all.find_where(each => each.difference == most) else panic("it's in the list")
+  over = all.count(each => each.difference > tolerance)
+  FrameReport { pixels: all.size, over, worst_position, worst: all[worst_position] }
 }

@@ -1,0 +1,146 @@
+// Compares a single table with a stack on the pixels of one frame.
+
+import ./baking { BakeFailure, check_stack_and_tolerance }
+import ./comparing { Comparison }
+import ./interpolation { map_color, map_colors }
+import ./pixels { Layout }
+import ./reported { are_differences, at_pixel, has_fault, is_report, is_sound, pixels_in }
+import ./reported { pixels_over }
+import ./rgb { Rgb, difference }
+import ./stacks { map_through }
+import ./tables { Table }
+
+// The tool's interleaved pixels, which are read where they lie.
+pub data Frame { numbers: [F32], layout: Layout }
+
+// Why a frame was refused. It has extra numbers if it ends partway through a pixel.
+pub type FrameFault = empty | extra_numbers(Int)
+
+// How many pixels a frame has, how many are over the tolerance, and the first that differs most.
+pub data FrameReport { pixels: Int, over: Int, worst_position: Int, worst: Comparison }
+
+// A report, and each pixel's difference in order. That list is empty unless it was asked for.
+pub data Compared { report: FrameReport, differences: List<F64> }
+
+FrameFault is Shown {
+  fn text(self) -> Text { @message() }
+}
+
+// Returns the reason as a sentence for the colorist.
+export fn FrameFault.message(self) -> Text {
+  match self {
+    :empty => "the frame is empty"
+    :extra_numbers(_) => "the frame ends partway through a pixel"
+  }
+}
+
+// Reports how far `lut` is from the stack on a frame. A pixel is over if any of its channels is
+// more than `tolerance` from what the stack gives.
+export fn compare(
+  stack: [Table],
+  lut: Table,
+  frame: Frame,
+  tolerance: F64,
+  with_differences: Bool,
+) -> Compared fails BakeFailure | FrameFault {
+  claim terminates
+  claim succeeds == (stack.size > 0 and tolerance >= 0.0 and is_sound(frame))
+  claim if succeeds { is_report(stack, lut, frame, tolerance, result.report) }
+  claim if succeeds and with_differences { are_differences(stack, lut, frame, result.differences) }
+  claim if succeeds and not with_differences { result.differences.size == 0 }
+
+  // A refusal names an argument that really is wrong.
+  claim if fails FrameFault(fault) { has_fault(frame, fault) }
+  claim if fails BakeFailure(reason) {
+    reason is :empty_stack and stack.size == 0
+      or reason is :bad_tolerance(named) and identical(named, tolerance) and not (tolerance >= 0.0)
+  }
+
+  check_stack_and_tolerance(stack, tolerance)
+  if frame.fault() is some(fault) { fail fault }
+  scan(stack, lut, frame, tolerance, with_differences)
+}
+
+fn Frame.width(self) -> Size {
+  match @layout {
+    :rgb => 3
+    :rgba => 4
+  }
+}
+
+pub fn Frame.pixel_count(self) -> Size { @numbers.size / @width() }
+
+pub fn Frame.fault(self) -> FrameFault? {
+  if @numbers.is_empty() { return :empty }
+  extra = @numbers.size % @width()
+  if extra > 0 { :extra_numbers(extra) } else { none }
+}
+
+inline fn Frame.color(self, position: Size) -> Rgb {
+  proved require position < @pixel_count()
+
+  at = position * @width()
+  Rgb { r: @numbers[at], g: @numbers[at + 1], b: @numbers[at + 2] }
+}
+
+// This many pixels are compared at a time, so that they stay in the processor's nearest cache.
+const batch_size = 256
+
+// Compares a frame that has been checked.
+pub fn scan(
+  stack: [Table],
+  lut: Table,
+  frame: Frame,
+  tolerance: F64,
+  with_differences: Bool,
+) -> Compared {
+  proved require stack.size > 0, is_sound(frame)
+
+  claim is_report(stack, lut, frame, tolerance, result.report)
+  claim if with_differences { are_differences(stack, lut, frame, result.differences) }
+  claim if not with_differences { result.differences.size == 0 }
+
+  total = frame.pixel_count()
+  var differences = List<F64>()
+  if with_differences { differences.reserve(total) }
+
+  var done: Size = 0, over: Size = 0, worst_position: Size = 0, most = 0.0
+  while done < total {
+    batch = batch_differences(stack, lut, frame, done)
+    for i, found in batch {
+      if found > tolerance { over += 1 }
+      if found > most { (worst_position, most) = (done + i, found) }
+    }
+
+    if with_differences { differences.extend(batch) }
+    done += batch.size
+  }
+
+  worst = compare_color(stack, lut, frame.color(worst_position))
+  Compared { report: FrameReport { pixels: total, over, worst_position, worst }, differences }
+}
+
+fn batch_differences(stack: [Table], lut: Table, frame: Frame, start: Size) -> List<F64> {
+  proved require stack.size > 0, start < pixels_in(frame)
+
+  claim result.size == min(batch_size, pixels_in(frame) - start)
+  claim every i, found in result {
+    found >= 0.0 and identical(found, at_pixel(stack, lut, frame, start + i).difference)
+  }
+
+  count = min(batch_size, frame.pixel_count() - start)
+  var from_stack = List.filled_by(count, i => frame.color(start + i))
+  var from_table = copy from_stack
+  map_through(stack, edit from_stack)
+  map_colors(lut, edit from_table)
+  List.filled_by(count, i => difference(from_stack[i], from_table[i]))
+}
+
+fn compare_color(stack: [Table], lut: Table, color: Rgb) -> Comparison {
+  claim identical(result, comparing.comparison_at(stack, lut, color))
+
+  var mapped = [color]
+  map_through(stack, edit mapped)
+  (from_stack, from_table) = (mapped[0], map_color(lut, color))
+  Comparison { color, from_stack, from_table, difference: difference(from_stack, from_table) }
+}

@@ -1,0 +1,97 @@
+import random
+import ./samples { SmallSize, bump, model_comparisons, model_report, on_the_bump, random_pixels }
+import ./samples { random_table, rgb, rgb_frame, table_of }
+
+fn identity() -> Table { table_of(2, color => color) }
+
+test "a frame's report has its counts, and the first of its worst pixels" {
+  nan = F32.nan()
+  with_alpha: List<F32> = [
+    0.0,
+    0.0,
+    1.0,
+    1.0,
+    0.25,
+    0.0,
+    0.0,
+    nan,
+    0.5,
+    0.0,
+    0.0,
+    0.0,
+    0.5,
+    -3.0,
+    nan,
+    7.0,
+  ]
+  without = on_the_bump()
+  for frame in [rgb_frame(without), Frame { numbers: with_alpha, layout: :rgba }] {
+    compared = compare([bump()], identity(), frame, 0.125, with_differences: true)
+    expect compared.differences == [0.0, 0.125, 0.25, 0.25]
+    expect compared.report == FrameReport {
+      pixels: 4,
+      over: 2,
+      worst_position: 2,
+      worst: Comparison {
+        color: rgb(0.5, 0.0, 0.0),
+        from_stack: rgb(0.75, 0.0, 0.0),
+        from_table: rgb(0.5, 0.0, 0.0),
+        difference: 0.25,
+      },
+    }
+
+    expect compare([bump()], identity(), frame, 0.125, with_differences: false)
+      == Compared { report: compared.report, differences: [] }
+  }
+}
+
+test "the worst pixel's color is as it was given, and not clamped" {
+  numbers = on_the_bump()
+  worst = compare([bump()], identity(), rgb_frame(numbers[9..]), 0.0, false).report.worst
+  expect "{worst.color}" == "(0.5, -3, NaN)"
+  expect worst.from_table == rgb(0.5, 0.0, 0.0)
+}
+
+test "a report says what applying the tables would" (size: SmallSize, seed: Int, odd: Rgb) {
+  var rng = random.new(seed)
+  stack = List.filled_by(1 + rng.below(3), _ => random_table(3, edit rng))
+  lut = random_table(size, edit rng)
+  for layout in Layout.all {
+    for count in [1, 9, batch_size, 2 * batch_size + 19] {
+      numbers = random_pixels(count, layout, odd, edit rng)
+      frame = Frame { numbers, layout }
+      all = model_comparisons(stack, lut, frame)
+
+      // This is some pixel's own difference, so that pixel isn't over.
+      tolerance = all[rng.below(count)].difference
+      compared = compare(stack, lut, frame, tolerance, with_differences: true)
+      expect compared.differences == all.map(each => each.difference)
+
+      // They're compared as text, since a color may hold a NaN.
+      expect "{compared.report}" == "{model_report(all, tolerance)}"
+    }
+  }
+}
+
+test "bad arguments are refused" {
+  (stack, lut, numbers) = ([bump()], identity(), on_the_bump())
+  expect compare([], lut, rgb_frame(numbers), 0.1, false) fails BakeFailure.empty_stack
+  expect compare(stack, lut, rgb_frame([]), 0.1, false) fails FrameFault.empty
+  expect compare(stack, lut, rgb_frame(numbers[..2]), 0.1, false) fails FrameFault.extra_numbers(2)
+  expect compare(
+    stack,
+    lut,
+    Frame { numbers: numbers[..9], layout: :rgba },
+    0.1,
+    false,
+  ) fails FrameFault.extra_numbers(1)
+
+  for tolerance in [-1e-9, F64.nan()] {
+    expect compare(stack, lut, rgb_frame(numbers), tolerance, false) fails :bad_tolerance(_)
+  }
+}
+
+test FrameFault.message {
+  :empty            => "the frame is empty"
+  :extra_numbers(1) => "the frame ends partway through a pixel"
+}

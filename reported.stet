@@ -1,0 +1,62 @@
+// What a frame's report has to say, pixel by pixel. Only claims use this. It reads a pixel as the
+// claims on `apply` do, and shares nothing with the code in frames.stet.
+
+import ./comparing { Comparison, comparison_at }
+import ./frames { Frame, FrameFault, FrameReport }
+import ./tables { Table }
+import ./pixels
+
+spec fn width_of(frame: Frame) -> Int {
+  if frame.layout is :rgb { 3 } else { 4 }
+}
+
+pub spec fn pixels_in(frame: Frame) -> Int { frame.numbers.size / width_of(frame) }
+
+pub spec fn is_sound(frame: Frame) -> Bool {
+  frame.numbers.size > 0 and frame.numbers.size % width_of(frame) == 0
+}
+
+// Whether the frame really has this fault.
+pub spec fn has_fault(frame: Frame, fault: FrameFault) -> Bool {
+  match fault {
+    :empty => frame.numbers.size == 0
+    :extra_numbers(count) => count > 0 and count == frame.numbers.size % width_of(frame)
+  }
+}
+
+pub spec fn at_pixel(stack: [Table], lut: Table, frame: Frame, position: Int) -> Comparison {
+  comparison_at(stack, lut, pixels.pixel(frame.numbers, position * width_of(frame)))
+}
+
+// Whether `differences` has that of every pixel, in order.
+pub spec fn are_differences(stack: [Table], lut: Table, frame: Frame, differences: [F64]) -> Bool {
+  differences.size == pixels_in(frame) and every i, found in differences {
+    identical(found, at_pixel(stack, lut, frame, i).difference)
+  }
+}
+
+pub spec fn pixels_over(stack: [Table], lut: Table, frame: Frame, tolerance: F64) -> Int {
+  range_list(0, pixels_in(frame)).count(i => at_pixel(stack, lut, frame, i).difference > tolerance)
+}
+
+// Whether the counts are right, and the worst pixel is the first of those that differ most.
+pub spec fn is_report(
+  stack: [Table],
+  lut: Table,
+  frame: Frame,
+  tolerance: F64,
+  report: FrameReport,
+) -> Bool {
+  report.pixels == pixels_in(frame)
+    and report.over == pixels_over(stack, lut, frame, tolerance)
+    and 0 <= report.worst_position < report.pixels
+    and identical(report.worst, at_pixel(stack, lut, frame, report.worst_position))
+    and every i in 0..report.pixels {
+      found = at_pixel(stack, lut, frame, i).difference
+      if i < report.worst_position {
+        found < report.worst.difference
+      } else {
+        found <= report.worst.difference
+      }
+    }
+}
