@@ -21,9 +21,17 @@ namespace lutbake {
 
 using Rgb = lutbake_Rgb;
 using Comparison = lutbake_Comparison;
+using FrameReport = lutbake_FrameReport;
 
 // The channels of each pixel, in order.
 enum class Layout : lutbake_Layout { rgb = lutbake_Layout_rgb, rgba = lutbake_Layout_rgba };
+
+// `count` floats of interleaved pixels. They stay the tool's, and a call only reads them.
+struct Frame {
+  const float *pixels;
+  std::size_t count;
+  Layout layout = Layout::rgb;
+};
 
 namespace detail {
 
@@ -49,6 +57,8 @@ std::string message_of(lutbake_TryStatus (*describe)(lutbake_Heap *, const Reaso
   return std::string(text.data, text.size);
 }
 
+inline lutbake_Frame lend(const Frame &frame) { return {{frame.pixels, frame.count}, lutbake_Layout(frame.layout)}; }
+
 }  // namespace detail
 
 // A table was refused. what() says why in words, and `damage` has the same as data.
@@ -69,6 +79,10 @@ struct NoSizeIsEnough : std::runtime_error {
 };
 
 struct Baked;
+struct Compared;
+
+// Whether a comparison gives every pixel's difference, which takes 8 bytes each.
+enum class Differences { none, all };
 
 class Table {
  public:
@@ -118,6 +132,7 @@ class Table {
 
  private:
   friend Baked bake(const std::vector<Table> &, const std::vector<std::int64_t> &, double);
+  friend Compared compare(const std::vector<Table> &, const Table &, const Frame &, double, Differences);
 
   // A table, and the heap of the call that made it.
   struct Owner {
@@ -128,6 +143,13 @@ class Table {
   explicit Table(std::shared_ptr<const Owner> owner) : owner_(std::move(owner)) {}
 
   const lutbake_Table *handle() const { return &owner_->handle; }
+
+  // The library reads a stack's handles side by side. These only lend them, so they aren't dropped.
+  static std::vector<lutbake_Table> lend(const std::vector<Table> &stack) {
+    std::vector<lutbake_Table> lent;
+    for (const Table &table : stack) lent.push_back(*table.handle());
+    return lent;
+  }
 
   std::shared_ptr<const Owner> owner_;
 };
@@ -143,10 +165,7 @@ struct Baked {
 // A color that isn't checked can be off by any amount: see "Where a bake's check stops" in README.md.
 // Throws NoSizeIsEnough, or std::invalid_argument if an argument makes no sense.
 inline Baked bake(const std::vector<Table> &stack, const std::vector<std::int64_t> &sizes, double tolerance) {
-  // The library reads the handles side by side. These only lend them, so they aren't dropped.
-  std::vector<lutbake_Table> lent;
-  for (const Table &table : stack) lent.push_back(*table.handle());
-
+  std::vector<lutbake_Table> lent = Table::lend(stack);
   auto owner = std::make_shared<Table::Owner>();
   lutbake_BakedOrBakeFailure ended;
   detail::require_returned(
@@ -159,6 +178,33 @@ inline Baked bake(const std::vector<Table> &stack, const std::vector<std::int64_
   std::string message = detail::message_of(lutbake_try_BakeFailure_message, ended.failed);
   if (ended.failed.kind != lutbake_BakeFailure_no_size_is_enough) throw std::invalid_argument(message);
   throw NoSizeIsEnough(message, ended.failed.no_size_is_enough);
+}
+
+// A frame's report, and each pixel's difference in order. That's empty unless it was asked for.
+struct Compared {
+  FrameReport report;
+  std::vector<double> differences;
+};
+
+// Reports how far `table` is from the stack on a frame. A pixel is over if any of its channels is more than
+// `tolerance` from what the stack gives. Throws std::invalid_argument if an argument makes no sense.
+inline Compared compare(const std::vector<Table> &stack, const Table &table, const Frame &frame, double tolerance,
+                        Differences wanted = Differences::none) {
+  std::vector<lutbake_Table> lent = Table::lend(stack);
+  lutbake_Frame pixels = detail::lend(frame);
+  detail::Heap heap;
+  lutbake_ComparedOrBakeFailureOrFrameFault ended;
+  detail::require_returned(lutbake_try_compare(&heap, {lent.data(), lent.size()}, table.handle(), &pixels, tolerance,
+                                               wanted == Differences::all, &ended));
+  if (ended.kind == lutbake_ComparedOrBakeFailureOrFrameFault_ok) {
+    const lutbake_F64List &all = ended.ok.differences;
+    return {ended.ok.report, std::vector<double>(all.data, all.data + all.size)};
+  }
+
+  if (ended.failed.kind == lutbake_BakeFailureOrFrameFault_BakeFailure) {
+    throw std::invalid_argument(detail::message_of(lutbake_try_BakeFailure_message, ended.failed.BakeFailure));
+  }
+  throw std::invalid_argument(detail::message_of(lutbake_try_FrameFault_message, ended.failed.FrameFault));
 }
 
 }  // namespace lutbake

@@ -4,6 +4,7 @@
 #include <cmath>
 #include <cstdio>
 #include <cstdlib>
+#include <cstring>
 #include <thread>
 #ifdef __x86_64__
 #include <xmmintrin.h>
@@ -11,6 +12,9 @@
 
 #include "lutbake.hpp"
 
+using lutbake::Differences;
+using lutbake::Frame;
+using lutbake::Layout;
 using lutbake::Rgb;
 using lutbake::Table;
 
@@ -32,6 +36,11 @@ static Exception thrown_by(Call call) {
   }
   std::fputs("tests.cpp: failed: a call didn't throw\n", stderr);
   std::exit(1);
+}
+
+template <class Call>
+static std::string refusal(Call call) {
+  return thrown_by<std::invalid_argument>(call).what();
 }
 
 template <class Look>
@@ -150,7 +159,6 @@ static void a_bake_that_fails_says_why() {
   EXPECT(miss.size == 2 && miss.worst.difference == 0.25 && miss.worst.color.r == 0.5f);
   EXPECT(miss.worst.from_stack.r == 0.25f && miss.worst.from_table.r == 0.5f);
 
-  auto refusal = [](auto call) { return std::string(thrown_by<std::invalid_argument>(call).what()); };
   EXPECT(refusal([&] { lutbake::bake({}, {2}, 0.1); }) == "the stack has no tables");
   EXPECT(refusal([&] { lutbake::bake({table}, {}, 0.1); }) == "no sizes are allowed");
   EXPECT(refusal([&] { lutbake::bake({table}, {300}, 0.1); }) == "a table has 2 to 256 points on a side, not 300");
@@ -203,6 +211,46 @@ static void threads_bake_from_one_stack_at_the_same_time() {
     });
   }
   for (std::thread &thread : threads) thread.join();
+}
+
+static Frame frame_of(const std::vector<float> &pixels, Layout layout = Layout::rgb) {
+  return {pixels.data(), pixels.size(), layout};
+}
+
+// Five pixels with alpha. A 2-point bake of `dented` misses them by 0, 0.25, 0, 0.5 and 0.
+static std::vector<float> dent_pixels() {
+  return {0, 0, 0, 1, 0.8125f, dent.g, dent.b, NAN, NAN, -3, 9, 0, dent.r, dent.g, dent.b, 7, 1, 1, 1, 1};
+}
+
+static bool is_the_dents_report(const lutbake::FrameReport &report, std::int64_t over) {
+  return report.pixels == 5 && report.over == over && report.worst_position == 3 && is_the_dent(report.worst);
+}
+
+static void a_frame_is_compared_and_left_unchanged() {
+  const Table look(9, numbers_of(9, dented)), flat(2, numbers_of(2, dented));
+  const std::vector<float> pixels = dent_pixels();
+  lutbake::Compared compared = lutbake::compare({look}, flat, frame_of(pixels, Layout::rgba), 0.125, Differences::all);
+  EXPECT(is_the_dents_report(compared.report, 2));
+  EXPECT(compared.differences == std::vector<double>({0, 0.25, 0, 0.5, 0}));
+
+  compared = lutbake::compare({look}, flat, frame_of(pixels, Layout::rgba), 0.25);
+  EXPECT(is_the_dents_report(compared.report, 1) && compared.differences.empty());
+  EXPECT(std::memcmp(pixels.data(), dent_pixels().data(), pixels.size() * sizeof(float)) == 0);
+
+  Rgb given = lutbake::compare({look}, flat, {&pixels[8], 3}, 0).report.worst.color;
+  EXPECT(std::isnan(given.r) && given.g == -3 && given.b == 9);
+}
+
+static void a_comparison_that_is_refused_says_why() {
+  const Table table(2, numbers_of(2, unchanged));
+  const float pixels[12] = {};
+  EXPECT(refusal([&] { lutbake::compare({}, table, {pixels, 3}, 0.1); }) == "the stack has no tables");
+  EXPECT(refusal([&] { lutbake::compare({table}, table, {nullptr, 0}, 0.1); }) == "the frame is empty");
+  EXPECT(refusal([&] { lutbake::compare({table}, table, {pixels, 7}, 0.1); }) ==
+         "the frame ends partway through a pixel");
+  EXPECT(refusal([&] { lutbake::compare({table}, table, {pixels, 3}, NAN); }) ==
+         "the tolerance has to be 0 or more, not NaN");
+  thrown_by<std::invalid_argument>([&] { lutbake::compare({table}, table, {pixels, 12, Layout(2)}, 0.1); });
 }
 
 // Returns what each call makes of subnormals, NaNs and numbers that need rounding, between `enter` and `leave`.
@@ -340,6 +388,14 @@ static void no_call_leaks_or_gives_a_wrong_answer_wherever_memory_runs_out() {
   });
   run_out_of_memory_throughout([&] { thrown_by<lutbake::DamagedTable>([&] { Table(8, numbers); }); });
   run_out_of_memory_throughout([&] { thrown_by<std::invalid_argument>([&] { lutbake::bake({table}, {2}, -1); }); });
+
+  const Table flat(2, numbers_of(2, dented));
+  const std::vector<float> pixels = dent_pixels();
+  const Frame frame = frame_of(pixels, Layout::rgba);
+  run_out_of_memory_throughout([&] {
+    EXPECT(is_the_dents_report(lutbake::compare({table}, flat, frame, 0.25, Differences::all).report, 1));
+  });
+  run_out_of_memory_throughout([&] { refusal([&] { lutbake::compare({table}, flat, {nullptr, 0}, 0.25); }); });
 }
 
 int main() {
@@ -355,6 +411,8 @@ int main() {
   a_bake_reports_all_of_its_worst_comparison_either_way();
   every_table_of_a_long_stack_is_baked_even_a_repeated_one();
   threads_bake_from_one_stack_at_the_same_time();
+  a_frame_is_compared_and_left_unchanged();
+  a_comparison_that_is_refused_says_why();
   the_tools_floating_point_mode_changes_no_result_and_is_kept();
   the_largest_table_is_checked_and_baked();
   running_out_of_memory_throws_and_harms_no_table();
