@@ -128,7 +128,7 @@ pub fn check_stack_and_tolerance(stack: [Table], tolerance: F64) fails BakeFailu
 }
 
 // Checks the allowed sizes, and returns the largest.
-fn largest_of(sizes: [Int]) -> TableSize fails BakeFailure {
+pub fn largest_of(sizes: [Int]) -> TableSize fails BakeFailure {
   claim succeeds == (sizes.size > 0 and every size in sizes { 2 <= size <= 256 })
   claim if succeeds {
     sizes.has(result) and every size in sizes { size <= result }

@@ -2,7 +2,7 @@
 
 part proofs/comparing
 
-import ./checked { is_checked }
+import ./checked { is_12_bit_gray, is_checked }
 import ./color_sets { ColorSet }
 import ./interpolation { map_color, map_colors }
 import ./rgb { Rgb, difference }
@@ -44,6 +44,20 @@ pub spec fn keeps_look(stack: [Table], lut: Table, limit: F64) -> Bool {
   every color: Rgb {
     if is_checked(stack, lut.size, color) { comparison_at(stack, lut, color).difference <= limit }
   }
+}
+
+// Whether the table is within `limit` of the stack on every checked gray.
+pub spec fn keeps_grays(stack: [Table], lut: Table, limit: F64) -> Bool {
+  every color: Rgb {
+    if is_12_bit_gray(color) { comparison_at(stack, lut, color).difference <= limit }
+  }
+}
+
+// Whether a comparison is that of a checked gray, all its numbers are right, and no gray is worse.
+pub spec fn is_worst_gray(stack: [Table], lut: Table, found: Comparison) -> Bool {
+  is_12_bit_gray(found.color)
+    and identical(found, comparison_at(stack, lut, found.color))
+    and keeps_grays(stack, lut, found.difference)
 }
 
 // Whether the table is within `limit` of the stack on a part of one set.
@@ -97,6 +111,15 @@ pub fn worst_color(stack: [Table], lut: Table, give_up_over: F64) -> Comparison 
 
   proof sets_cover_all(stack, lut, sets, worst.difference)
   worst
+}
+
+// Returns the checked gray with the largest difference.
+pub fn worst_of_grays(stack: [Table], lut: Table) -> Comparison {
+  proved require stack.size > 0
+
+  claim result.difference >= 0.0 and is_worst_gray(stack, lut, result)
+
+  worst_in_set(stack, lut, :grays, give_up_over: F64.infinity())
 }
 
 fn worst_in_set(stack: [Table], lut: Table, set: ColorSet, give_up_over: F64) -> Comparison {

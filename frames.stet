@@ -27,10 +27,12 @@ FrameFault is Shown {
 }
 
 // Returns the reason as a sentence for the colorist.
-export fn FrameFault.message(self) -> Text {
+export fn FrameFault.message(self) -> Text { "the frame {@description()}" }
+
+pub fn FrameFault.description(self) -> Str {
   match self {
-    :empty => "the frame is empty"
-    :extra_numbers(_) => "the frame ends partway through a pixel"
+    :empty => "is empty"
+    :extra_numbers(_) => "ends partway through a pixel"
   }
 }
 
@@ -58,7 +60,7 @@ export fn compare(
 
   check_stack_and_tolerance(stack, tolerance)
   if frame.fault() is some(fault) { fail fault }
-  scan(stack, lut, frame, tolerance, with_differences)
+  scan(stack, lut, frame, tolerance, give_up_over: frame.pixel_count(), with_differences)
 }
 
 fn Frame.width(self) -> Size {
@@ -86,18 +88,23 @@ inline fn Frame.color(self, position: Size) -> Rgb {
 // This many pixels are compared at a time, so that they stay in the processor's nearest cache.
 const batch_size = 256
 
-// Compares a frame that has been checked.
+// Compares a frame that has been checked. To save time, it may stop once more than `give_up_over`
+// pixels are over, and then only that much of its answer is true.
 pub fn scan(
   stack: [Table],
   lut: Table,
   frame: Frame,
   tolerance: F64,
-  with_differences: Bool,
+  give_up_over: Size,
+  with_differences: Bool = false,
 ) -> Compared {
   proved require stack.size > 0, is_sound(frame)
 
-  claim is_report(stack, lut, frame, tolerance, result.report)
-  claim if with_differences { are_differences(stack, lut, frame, result.differences) }
+  spec is_whole = pixels_over(stack, lut, frame, tolerance) <= give_up_over
+
+  claim is_whole == (result.report.over <= give_up_over)
+  claim if is_whole { is_report(stack, lut, frame, tolerance, result.report) }
+  claim if is_whole and with_differences { are_differences(stack, lut, frame, result.differences) }
   claim if not with_differences { result.differences.size == 0 }
 
   total = frame.pixel_count()
@@ -105,7 +112,7 @@ pub fn scan(
   if with_differences { differences.reserve(total) }
 
   var done: Size = 0, over: Size = 0, worst_position: Size = 0, most = 0.0
-  while done < total {
+  while done < total and over <= give_up_over {
     batch = batch_differences(stack, lut, frame, done)
     for i, found in batch {
       if found > tolerance { over += 1 }

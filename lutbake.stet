@@ -5,6 +5,7 @@
 must not panic
 
 import ./baking
+import ./footage
 import ./frames
 import ./pixels
 import ./tables

@@ -1,7 +1,8 @@
-// What a frame's report has to say, pixel by pixel. Only claims use this. It reads a pixel as the
-// claims on `apply` do, and shares nothing with the code in frames.stet.
+// What a frame's report has to say, and when a table suits some footage. Only claims use this. It
+// reads a pixel as the claims on `apply` do, and shares no counting with frames.stet or
+// footage.stet.
 
-import ./comparing { Comparison, comparison_at }
+import ./comparing { Comparison, comparison_at, keeps_grays }
 import ./frames { Frame, FrameFault, FrameReport }
 import ./tables { Table }
 import ./pixels
@@ -59,4 +60,38 @@ pub spec fn is_report(
         found <= report.worst.difference
       }
     }
+}
+
+pub spec fn are_reports(
+  stack: [Table],
+  lut: Table,
+  footage: [Frame],
+  tolerance: F64,
+  reports: [FrameReport],
+) -> Bool {
+  reports.size == footage.size
+    and every i, report in reports { is_report(stack, lut, footage[i], tolerance, report) }
+}
+
+pub spec fn suits_frame(
+  stack: [Table],
+  lut: Table,
+  frame: Frame,
+  tolerance: F64,
+  allowance: Int,
+) -> Bool {
+  pixels_over(stack, lut, frame, tolerance) * 1_000_000 <= allowance * pixels_in(frame)
+}
+
+// Whether each frame by itself is within the allowance, and every checked gray within the
+// tolerance.
+pub spec fn suits(
+  stack: [Table],
+  lut: Table,
+  footage: [Frame],
+  tolerance: F64,
+  allowance: Int,
+) -> Bool {
+  keeps_grays(stack, lut, tolerance)
+    and every frame in footage { suits_frame(stack, lut, frame, tolerance, allowance) }
 }

@@ -1,0 +1,215 @@
+// Bakes a stack into the smallest table that's good enough on the colorist's own frames.
+
+import ./baking { BakeFailure, check_stack_and_tolerance, largest_of }
+import ./comparing { Comparison, is_worst_gray, worst_of_grays }
+import ./frames { Frame, FrameFault, FrameReport, scan }
+import ./reported { are_reports, has_fault, is_sound, suits, suits_frame }
+import ./stacks { flatten, has_neutral_grays, is_flattened }
+import ./tables { Table, TableSize }
+
+const million = 1_000_000
+
+// How many pixels in each million may be over the tolerance.
+type Allowance = Int where 0 <= it <= million
+
+// A table that's good enough, with a report for each frame and the gray on which it does worst.
+pub data FootageBaked { lut: Table, reports: List<FrameReport>, worst_gray: Comparison }
+
+// How the largest allowed size did. `short_frame` is the first frame that has too many pixels over,
+// and is none if only the grays fall short.
+pub data FootageMiss {
+  size: TableSize,
+  reports: List<FrameReport>,
+  worst_gray: Comparison,
+  short_frame: Int?,
+}
+
+pub data BadFrame { position: Int, fault: FrameFault }
+
+// Why there's no table. Only `falls_short` says anything about the look.
+pub type FootageFailure =
+  | no_frames
+  | bad_allowance(Int)
+  | bad_frame(BadFrame)
+  | falls_short(FootageMiss)
+
+FootageFailure is Shown {
+  fn text(self) -> Text { @message() }
+}
+
+// Returns the reason as a sentence for the colorist.
+export fn FootageFailure.message(self) -> Text {
+  match self {
+    :no_frames => "there are no frames"
+    :bad_allowance(allowance) =>
+      "the allowance has to be 0 to {million} pixels per million, not {allowance}"
+    :bad_frame(BadFrame { position, fault }) => "frame {position} {fault.description()}"
+    :falls_short(miss) => {
+      what = if miss.short_frame is some(at) { "frame {at} falls" } else { "the grays fall" }
+      "no allowed size is good enough: at size {miss.size}, {what} short"
+    }
+  }
+}
+
+// Returns the smallest table, of the allowed `sizes`, that keeps every checked gray within
+// `tolerance` of the stack, and has at most `allowance` pixels per million over it in each frame.
+// No other colors are checked.
+export fn bake_for_footage(
+  stack: [Table],
+  sizes: [Int],
+  tolerance: F64,
+  footage: [Frame],
+  allowance: Int,
+) -> FootageBaked fails BakeFailure | FootageFailure {
+  spec makes_sense = stack.size > 0
+    and tolerance >= 0.0
+    and sizes.size > 0
+    and (every size in sizes { 2 <= size <= 256 })
+    and footage.size > 0
+    and 0 <= allowance <= 1_000_000
+    and every frame in footage { is_sound(frame) }
+
+  claim terminates
+
+  // It succeeds exactly when an allowed size is good enough, and then no smaller one is.
+  claim succeeds
+    == (makes_sense and any size in sizes { is_enough(stack, size, footage, tolerance, allowance) })
+  claim if succeeds {
+    sizes.has(result.lut.size) and suits(stack, result.lut, footage, tolerance, allowance)
+  }
+
+  claim if succeeds {
+    every size in sizes {
+      if size < result.lut.size { not is_enough(stack, size, footage, tolerance, allowance) }
+    }
+  }
+
+  // The table is the one that `bake` makes at that size.
+  claim if succeeds { is_flattened(stack, result.lut) }
+  claim if succeeds and has_neutral_grays(stack) { result.lut.has_neutral_grays() }
+
+  // What it reports is true, either way.
+  claim if succeeds {
+    are_reports(stack, result.lut, footage, tolerance, result.reports)
+      and is_worst_gray(stack, result.lut, result.worst_gray)
+  }
+
+  claim makes_sense == (succeeds or fails FootageFailure(:falls_short(_)))
+  claim if fails FootageFailure(:falls_short(miss)) {
+    sizes.max() == miss.size and is_true_miss(stack, footage, tolerance, allowance, miss)
+  }
+
+  // A refusal names an argument that really is wrong.
+  claim if fails BakeFailure(reason) {
+    match reason {
+      :empty_stack => stack.size == 0
+      :no_sizes => sizes.size == 0
+      :bad_size(size) => sizes.has(size) and not (2 <= size <= 256)
+      :bad_tolerance(named) => identical(named, tolerance) and not (tolerance >= 0.0)
+      :no_size_is_enough(_) => false
+    }
+  }
+
+  claim if fails FootageFailure(:no_frames) { footage.size == 0 }
+  claim if fails FootageFailure(:bad_allowance(named)) {
+    named == allowance and not (0 <= allowance <= 1_000_000)
+  }
+
+  claim if fails FootageFailure(:bad_frame(bad)) { is_first_bad(footage, bad) }
+
+  check_stack_and_tolerance(stack, tolerance)
+  largest = largest_of(sizes)
+  if footage.is_empty() { fail FootageFailure.no_frames }
+  per_million = Allowance.of(allowance) else fail FootageFailure.bad_allowance(allowance)
+  if first_bad_frame(footage) is some(bad) { fail FootageFailure.bad_frame(bad) }
+
+  // As in `bake`, a larger table can be worse, so the sizes are tried in order.
+  for size in tables.min_size..largest {
+    if not sizes.has(size) { continue }
+    if try_size(stack, size, footage, tolerance, per_million) is some(baked) { return baked }
+  }
+
+  // This one is checked to the end, since its reports are given either way.
+  lut = flatten(stack, largest)
+  worst_gray = worst_of_grays(stack, lut)
+  reports = footage.map(frame => scan(stack, lut, frame, tolerance, frame.pixel_count()).report)
+  short_frame = reports.find_where(report => report.over > most_over(report.pixels, per_million))
+  if short_frame is none and worst_gray.difference <= tolerance {
+    return FootageBaked { lut, reports, worst_gray }
+  }
+
+  fail FootageFailure.falls_short(FootageMiss { size: largest, reports, worst_gray, short_frame })
+}
+
+spec fn is_enough(
+  stack: [Table],
+  size: Int,
+  footage: [Frame],
+  tolerance: F64,
+  allowance: Int,
+) -> Bool {
+  stack.size > 0
+    and 2 <= size <= 256
+    and suits(stack, flatten(stack, size), footage, tolerance, allowance)
+}
+
+// Whether a miss's reports are true of its size, and it blames the first thing that falls short.
+spec fn is_true_miss(
+  stack: [Table],
+  footage: [Frame],
+  tolerance: F64,
+  allowance: Int,
+  miss: FootageMiss,
+) -> Bool {
+  if stack.size == 0 { return false }
+  lut = flatten(stack, miss.size)
+  are_reports(stack, lut, footage, tolerance, miss.reports)
+    and is_worst_gray(stack, lut, miss.worst_gray)
+    and miss.short_frame
+      == footage.find_where(frame => not suits_frame(stack, lut, frame, tolerance, allowance))
+    and (miss.short_frame is not none or miss.worst_gray.difference > tolerance)
+}
+
+spec fn is_first_bad(footage: [Frame], bad: BadFrame) -> Bool {
+  0 <= bad.position < footage.size
+    and has_fault(footage[bad.position], bad.fault)
+    and every i in 0..bad.position { is_sound(footage[i]) }
+}
+
+fn first_bad_frame(footage: [Frame]) -> BadFrame? {
+  for position, frame in footage {
+    if frame.fault() is some(fault) { return BadFrame { position, fault } }
+  }
+
+  none
+}
+
+// Returns how many of a frame's pixels may be over.
+fn most_over(pixels: Size, allowance: Allowance) -> Size {
+  Size(i128(pixels) * allowance / million)
+}
+
+// Returns the table of this size if it's good enough, and gives up as soon as it can't be.
+fn try_size(
+  stack: [Table],
+  size: TableSize,
+  footage: [Frame],
+  tolerance: F64,
+  allowance: Allowance,
+) -> FootageBaked? {
+  proved require stack.size > 0, every frame in footage { is_sound(frame) }
+
+  lut = flatten(stack, size)
+  worst_gray = worst_of_grays(stack, lut)
+  if worst_gray.difference > tolerance { return none }
+
+  var reports = List<FrameReport>()
+  for frame in footage {
+    allowed = most_over(frame.pixel_count(), allowance)
+    report = scan(stack, lut, frame, tolerance, give_up_over: allowed).report
+    if report.over > allowed { return none }
+    reports.push(report)
+  }
+
+  FootageBaked { lut, reports, worst_gray }
+}

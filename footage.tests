@@ -1,0 +1,129 @@
+import ./baking { bake }
+import ./frames { compare }
+import ./samples { bump, gray, on_the_bump, rgb, rgb_frame, table_of }
+
+fn black(pixels: Size) -> List<F32> { List.filled(3 * pixels, F32(0)) }
+
+fn miss_of(
+  stack: [Table],
+  sizes: [Int],
+  tolerance: F64,
+  footage: [Frame],
+  allowance: Int,
+) -> FootageMiss {
+  _ = bake_for_footage(stack, sizes, tolerance, footage, allowance) catch failure {
+    FootageFailure(:falls_short(miss)) = failure else panic("{failure}")
+    return miss
+  }
+
+  panic("it was baked")
+}
+
+test "a size is good enough if just the allowed share of pixels is over" {
+  numbers = on_the_bump()
+  frame = rgb_frame(numbers)
+  half = bake_for_footage([bump()], [3, 2], 0.125, [frame], 500_000)
+  identity = table_of(2, color => color)
+  expect half.lut.colors() == identity.colors()
+  expect half.reports == [compare([bump()], identity, frame, 0.125, false).report]
+
+  less = bake_for_footage([bump()], [3, 2], 0.125, [frame], 499_999)
+  expect less.lut.side() == 3
+  [report] = less.reports else panic("there's one frame")
+  expect (report.over, report.worst_position, report.worst.difference) == (0, 0, 0.0)
+}
+
+test "colors that aren't in the footage aren't checked" {
+  numbers = black(1000)
+  expect bake_for_footage([bump()], [3, 2], 0.125, [rgb_frame(numbers)], 0).lut.side() == 2
+  expect bake([bump()], [3, 2], 0.125).lut.side() == 3
+}
+
+test "a good frame doesn't make up for a bad one" {
+  (good, bad) = (black(1000), on_the_bump())
+  footage = [rgb_frame(good), rgb_frame(bad)]
+  expect bake_for_footage([bump()], [3, 2], 0.125, footage, 250_000).lut.side() == 3
+}
+
+// The identity misses `bump` on these by 0.0625, 0.25, 0 and 0.125.
+fn across_the_bump() -> List<F32> {
+  [0.125, 0.0, 0.0, 0.5, 0.0, 0.0, 0.0, 0.0, 1.0, 0.25, 0.0, 0.0]
+}
+
+test "a miss reports on every frame, and names the first that falls short" {
+  (good, bad) = (black(1000), across_the_bump())
+  miss = miss_of([bump()], [2], 0.05, [rgb_frame(good), rgb_frame(bad), rgb_frame(bad)], 250_000)
+  expect (miss.size, miss.short_frame) == (2, 1)
+  expect miss.reports.map(report => (report.over, report.worst_position))
+    == [(0, 0), (3, 1), (3, 1)]
+  expect FootageFailure.falls_short(miss).message()
+    == "no allowed size is good enough: at size 2, frame 1 falls short"
+}
+
+fn squared() -> Table {
+  table_of(3, color => rgb(color.r * color.r, color.g * color.g, color.b * color.b))
+}
+
+test "the grays have to be within the tolerance, whatever the allowance" {
+  numbers = black(1000)
+  footage = [rgb_frame(numbers)]
+  expect bake_for_footage([squared()], [2, 3], 0.1, footage, 1_000_000).lut.side() == 3
+
+  miss = miss_of([squared()], [2], 0.1, footage, 1_000_000)
+  expect (miss.reports[0].over, miss.short_frame) == (0, none)
+  expect (miss.worst_gray.difference - 0.24994).abs() < 5e-6
+  expect FootageFailure.falls_short(miss).message()
+    == "no allowed size is good enough: at size 2, the grays fall short"
+}
+
+test "of equally bad grays, the darkest is worst" {
+  numbers = black(1)
+  ridge = table_of(4, color => gray(if 0.0 < color.r < 1.0 { 1.0 } else { 0.0 }))
+  worst = bake_for_footage([ridge], [2], 1.0, [rgb_frame(numbers)], 0).worst_gray
+  expect (worst.color, worst.difference) == (gray(F32(1365) / 4095.0), 1.0)
+}
+
+test "the allowance is rounded down, and can't overflow" {
+  expect most_over(3840 * 2160, 1000) == 8294
+  expect most_over(999_999, 1) == 0
+  expect most_over(1 << 56, 1_000_000) == 1 << 56
+}
+
+test "bad arguments are refused, and aren't misses" {
+  (stack, numbers) = ([bump()], on_the_bump())
+  footage = [rgb_frame(numbers)]
+  expect bake_for_footage([], [2], 0.1, footage, 0) fails BakeFailure.empty_stack
+  expect bake_for_footage(stack, [], 0.1, footage, 0) fails BakeFailure.no_sizes
+  expect bake_for_footage(stack, [3, 257], 0.1, footage, 0) fails BakeFailure.bad_size(257)
+  expect bake_for_footage(stack, [2], each(-0.1, F64.nan()), footage, 0) fails :bad_tolerance(_)
+  expect bake_for_footage(stack, [2], 0.1, [], 0) fails FootageFailure.no_frames
+  for allowance in [Int.min_value(), -1, 1_000_001, Int.max_value()] {
+    expect bake_for_footage(stack, [2], 0.1, footage, allowance) fails FootageFailure.bad_allowance(
+      allowance
+    )
+  }
+
+  several = [rgb_frame(numbers), rgb_frame(numbers[..7]), rgb_frame([])]
+  expect bake_for_footage(stack, [2], 0.1, several, 0) fails FootageFailure.bad_frame(BadFrame {
+    position: 1,
+    fault: :extra_numbers(1),
+  })
+
+  expect bake_for_footage(stack, [2], 0.1, several[2..], 0) fails FootageFailure.bad_frame(
+    BadFrame { position: 0, fault: :empty }
+  )
+}
+
+test "a bake with several bad arguments is refused for the first" {
+  expect bake_for_footage([], [], -1.0, [], -1) fails :empty_stack
+  expect bake_for_footage([bump()], [], -1.0, [], -1) fails :bad_tolerance(_)
+  expect bake_for_footage([bump()], [], 0.0, [], -1) fails :no_sizes
+  expect bake_for_footage([bump()], [2], 0.0, [], -1) fails :no_frames
+  expect bake_for_footage([bump()], [2], 0.0, [rgb_frame([])], -1) fails :bad_allowance(_)
+}
+
+test FootageFailure.message {
+  :no_frames         => "there are no frames"
+  :bad_allowance(-1) => "the allowance has to be 0 to 1000000 pixels per million, not -1"
+  :bad_frame(BadFrame { position: 2, fault: :empty }) => "frame 2 is empty"
+}
