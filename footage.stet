@@ -16,12 +16,14 @@ type Allowance = Int where 0 <= it <= million
 pub data FootageBaked { lut: Table, reports: List<FrameReport>, worst_gray: Comparison }
 
 // How the largest allowed size did. `short_frame` is the first frame that has too many pixels over,
-// and is none if only the grays fall short.
+// and is none if only the grays fall short. With the same allowance, this size would be good enough
+// at `least_tolerance`, and at nothing less.
 pub data FootageMiss {
   size: TableSize,
   reports: List<FrameReport>,
   worst_gray: Comparison,
   short_frame: Int?,
+  least_tolerance: F64,
 }
 
 pub data BadFrame { position: Int, fault: FrameFault }
@@ -46,7 +48,8 @@ export fn FootageFailure.message(self) -> Text {
     :bad_frame(BadFrame { position, fault }) => "frame {position} {fault.description()}"
     :falls_short(miss) => {
       what = if miss.short_frame is some(at) { "frame {at} falls" } else { "the grays fall" }
-      "no allowed size is good enough: at size {miss.size}, {what} short"
+      "no allowed size is good enough: at size {miss.size}, {what} short, "
+        + "and the least tolerance that would do is {miss.least_tolerance}"
     }
   }
 }
@@ -99,6 +102,14 @@ export fn bake_for_footage(
     sizes.max() == miss.size and is_true_miss(stack, footage, tolerance, allowance, miss)
   }
 
+  claim if fails FootageFailure(:falls_short(miss)) {
+    every other: F64 {
+      if other >= 0.0 {
+        is_enough(stack, miss.size, footage, other, allowance) == (other >= miss.least_tolerance)
+      }
+    }
+  }
+
   // A refusal names an argument that really is wrong.
   claim if fails BakeFailure(reason) {
     match reason {
@@ -138,7 +149,17 @@ export fn bake_for_footage(
     return FootageBaked { lut, reports, worst_gray }
   }
 
-  fail FootageFailure.falls_short(FootageMiss { size: largest, reports, worst_gray, short_frame })
+  // A frame that's good enough stays so at any larger tolerance, so only the others are read again.
+  var least = max(tolerance, worst_gray.difference)
+  for i, frame in footage {
+    allowed = most_over(frame.pixel_count(), per_million)
+    if reports[i].over <= allowed { continue }
+    again = scan(stack, lut, frame, tolerance, frame.pixel_count(), with_differences: true)
+    least = least_limit(take again.differences, allowed, from: least)
+  }
+
+  miss = FootageMiss { size: largest, reports, worst_gray, short_frame, least_tolerance: least }
+  fail FootageFailure.falls_short(miss)
 }
 
 spec fn is_enough(
@@ -212,4 +233,13 @@ fn try_size(
   }
 
   FootageBaked { lut, reports, worst_gray }
+}
+
+// Returns the least limit, of `from` or more, that no more than `allowed` differences are over.
+fn least_limit(take differences: List<F64>, allowed: Size, from: F64) -> F64 {
+  var over = differences
+  over.retain(found => found > from)
+  if over.size <= allowed { return from }
+  over.sort()
+  over[over.size - 1 - allowed]
 }

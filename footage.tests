@@ -1,6 +1,10 @@
+import random
 import ./baking { bake }
 import ./frames { compare }
-import ./samples { bump, gray, on_the_bump, rgb, rgb_frame, table_of }
+import ./pixels { Layout }
+import ./rgb as measuring { Rgb }
+import ./samples { bump, gray, model_comparisons, model_report, on_the_bump, random_color }
+import ./samples { random_pixels, rgb, rgb_frame, table_of }
 
 fn black(pixels: Size) -> List<F32> { List.filled(3 * pixels, F32(0)) }
 
@@ -57,7 +61,28 @@ test "a miss reports on every frame, and names the first that falls short" {
   expect miss.reports.map(report => (report.over, report.worst_position))
     == [(0, 0), (3, 1), (3, 1)]
   expect FootageFailure.falls_short(miss).message()
-    == "no allowed size is good enough: at size 2, frame 1 falls short"
+    == "no allowed size is good enough: at size 2, frame 1 falls short, "
+      + "and the least tolerance that would do is 0.125"
+}
+
+test "the least tolerance depends on the allowance, and the same bake succeeds at it" {
+  (allowance, least) = each((250_000, 0.125), (0, 0.25), (500_000, 0.0625))
+  (good, bad) = (black(1000), across_the_bump())
+  footage = [rgb_frame(good), rgb_frame(bad)]
+  expect miss_of([bump()], [2], 0.05, footage, allowance).least_tolerance == least
+  expect bake_for_footage([bump()], [2], least, footage, allowance).lut.side() == 2
+}
+
+test "a later frame may set the least tolerance, though the first is named" {
+  numbers = across_the_bump()
+  miss = miss_of([bump()], [2], 0.05, [rgb_frame(numbers[..3]), rgb_frame(numbers[3..6])], 0)
+  expect (miss.short_frame, miss.least_tolerance) == (0, 0.25)
+}
+
+test "the tolerance in a miss's message reads back exactly" (miss: FootageMiss) {
+  if not miss.least_tolerance.is_finite() { return }  // No bake reports such a miss.
+  shown = FootageFailure.falls_short(miss).message().words().list().last() else panic("it's blank")
+  expect shown.to_float() == miss.least_tolerance
 }
 
 fn squared() -> Table {
@@ -72,8 +97,10 @@ test "the grays have to be within the tolerance, whatever the allowance" {
   miss = miss_of([squared()], [2], 0.1, footage, 1_000_000)
   expect (miss.reports[0].over, miss.short_frame) == (0, none)
   expect (miss.worst_gray.difference - 0.24994).abs() < 5e-6
+  expect miss.least_tolerance == miss.worst_gray.difference
   expect FootageFailure.falls_short(miss).message()
-    == "no allowed size is good enough: at size 2, the grays fall short"
+    == "no allowed size is good enough: at size 2, the grays fall short, "
+      + "and the least tolerance that would do is {miss.worst_gray.difference}"
 }
 
 test "of equally bad grays, the darkest is worst" {
@@ -81,6 +108,73 @@ test "of equally bad grays, the darkest is worst" {
   ridge = table_of(4, color => gray(if 0.0 < color.r < 1.0 { 1.0 } else { 0.0 }))
   worst = bake_for_footage([ridge], [2], 1.0, [rgb_frame(numbers)], 0).worst_gray
   expect (worst.color, worst.difference) == (gray(F32(1365) / 4095.0), 1.0)
+}
+
+// What applying the tables shows of one size, on each frame and on the grays.
+data Trial { lut: Table, frames: List<List<Comparison>>, grays: List<Comparison> }
+
+fn trial_of(stack: [Table], size: TableSize, footage: [Frame]) -> Trial {
+  lut = flatten(stack, size)
+  ramp = List.filled_by(3 * 4096, i => F32(i / 3) / 4095.0)
+  frames = footage.map(frame => model_comparisons(stack, lut, frame))
+  Trial { lut, frames, grays: model_comparisons(stack, lut, rgb_frame(ramp)) }
+}
+
+fn Trial.short_frame(self, tolerance: F64, allowance: Int) -> Int? {
+  @frames.find_where(all => {
+    all.count(each => each.difference > tolerance) * 1_000_000 > allowance * all.size
+  })
+}
+
+fn Trial.passes(self, tolerance: F64, allowance: Int) -> Bool {
+  @short_frame(tolerance, allowance) is none and @grays.all(each => each.difference <= tolerance)
+}
+
+// The reports are compared as text, since a color may hold a NaN.
+fn Trial.shows(self, tolerance: F64, reports: [FrameReport], worst_gray: Comparison) -> Bool {
+  "{reports}" == "{@frames.map(all => model_report(all, tolerance))}"
+    and worst_gray == model_report(@grays, tolerance).worst
+}
+
+test "it agrees with a model that applies every size to every pixel" (seed: Int, odd: Rgb) {
+  var rng = random.new(seed)
+
+  // The grays are spared half the time, or they would nearly always decide.
+  spares_grays = rng.below(2) == 0
+  stack = List.filled_by(1 + rng.below(2), _ => {
+    table_of(3 + rng.below(2), color => {
+      if spares_grays and color.r == color.g == color.b { color } else { random_color(edit rng) }
+    })
+  })
+
+  layouts = List.filled_by(1 + rng.below(4), _ => Layout.all[rng.below(2)])
+  buffers = layouts.map(layout => random_pixels(1 + rng.below(600), layout, odd, edit rng))
+  footage = List.filled_by(layouts.size, i => Frame { numbers: buffers[i], layout: layouts[i] })
+  trials = [trial_of(stack, 2, footage), trial_of(stack, 5, footage), trial_of(stack, 6, footage)]
+
+  for allowance in [0, rng.below(1_000_000), 1_000_000] {
+    tolerance = rng.float() * 0.6
+    if trials.first_where(trial => trial.passes(tolerance, allowance)) is some(wanted) {
+      baked = bake_for_footage(stack, [5, 6, 2], tolerance, footage, allowance)
+      expect baked.lut.colors() == wanted.lut.colors()
+      expect wanted.shows(tolerance, baked.reports, baked.worst_gray)
+    } else {
+      miss = miss_of(stack, [5, 6, 2], tolerance, footage, allowance)
+      expect (miss.size, miss.short_frame) == (6, trials[2].short_frame(tolerance, allowance))
+      expect trials[2].shows(tolerance, miss.reports, miss.worst_gray)
+
+      (least, just_under) = (miss.least_tolerance, F64.from_bits(miss.least_tolerance.bits() - 1))
+      expect trials[2].passes(least, allowance) and not trials[2].passes(just_under, allowance)
+      expect bake_for_footage(stack, [6], least, footage, allowance).lut.side() == 6
+      expect miss_of(stack, [6], just_under, footage, allowance).least_tolerance == least
+    }
+  }
+}
+
+test "the table is the very one that a plain bake makes at that size" {
+  (stack, size, numbers) = ([squared(), bump()], each(2, 3, 4), black(1))
+  expect bake_for_footage(stack, [size], 1.0, [rgb_frame(numbers)], 0).lut.colors()
+    == bake(stack, [size], 1.0).lut.colors()
 }
 
 test "the allowance is rounded down, and can't overflow" {
