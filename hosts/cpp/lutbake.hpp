@@ -6,6 +6,7 @@
 #include <cstdint>
 #include <memory>
 #include <new>
+#include <optional>
 #include <stdexcept>
 #include <string>
 #include <utility>
@@ -59,6 +60,10 @@ std::string message_of(lutbake_TryStatus (*describe)(lutbake_Heap *, const Reaso
 
 inline lutbake_Frame lend(const Frame &frame) { return {{frame.pixels, frame.count}, lutbake_Layout(frame.layout)}; }
 
+inline std::vector<FrameReport> copy_of(const lutbake_FrameReportList &reports) {
+  return {reports.data, reports.data + reports.size};
+}
+
 }  // namespace detail
 
 // A table was refused. what() says why in words, and `damage` has the same as data.
@@ -78,8 +83,27 @@ struct NoSizeIsEnough : std::runtime_error {
   Comparison worst;
 };
 
+// No allowed size was good enough for the footage. All of this is about the largest of them.
+struct FootageFallsShort : std::runtime_error {
+  FootageFallsShort(const std::string &message, const lutbake_FootageMiss &miss)
+      : std::runtime_error(message),
+        size(miss.size),
+        reports(detail::copy_of(miss.reports)),
+        worst_gray(miss.worst_gray),
+        least_tolerance(miss.least_tolerance) {
+    if (miss.short_frame.is_some) short_frame = miss.short_frame.value;
+  }
+
+  std::int64_t size;
+  std::vector<FrameReport> reports;
+  Comparison worst_gray;
+  double least_tolerance;                   // With the same allowance, this would do, and nothing less.
+  std::optional<std::int64_t> short_frame;  // The first frame that falls short. If there's none, the grays do.
+};
+
 struct Baked;
 struct Compared;
+struct FootageBaked;
 
 // Whether a comparison gives every pixel's difference, which takes 8 bytes each.
 enum class Differences { none, all };
@@ -133,6 +157,8 @@ class Table {
  private:
   friend Baked bake(const std::vector<Table> &, const std::vector<std::int64_t> &, double);
   friend Compared compare(const std::vector<Table> &, const Table &, const Frame &, double, Differences);
+  friend FootageBaked bake_for_footage(const std::vector<Table> &, const std::vector<std::int64_t> &, double,
+                                       const std::vector<Frame> &, std::int64_t);
 
   // A table, and the heap of the call that made it.
   struct Owner {
@@ -205,6 +231,42 @@ inline Compared compare(const std::vector<Table> &stack, const Table &table, con
     throw std::invalid_argument(detail::message_of(lutbake_try_BakeFailure_message, ended.failed.BakeFailure));
   }
   throw std::invalid_argument(detail::message_of(lutbake_try_FrameFault_message, ended.failed.FrameFault));
+}
+
+// A table that's good enough, with a report for each frame and the gray on which it does worst.
+struct FootageBaked {
+  Table table;
+  std::vector<FrameReport> reports;
+  Comparison worst_gray;
+};
+
+// Returns the smallest table, of the allowed `sizes`, that keeps every checked gray within `tolerance` of the
+// stack, and has at most `allowance` pixels per million over it in each frame.
+// No other colors are checked, and a pixel that's over may be off by any amount.
+// Throws FootageFallsShort, or std::invalid_argument if an argument makes no sense.
+inline FootageBaked bake_for_footage(const std::vector<Table> &stack, const std::vector<std::int64_t> &sizes,
+                                     double tolerance, const std::vector<Frame> &frames, std::int64_t allowance) {
+  std::vector<lutbake_Table> lent = Table::lend(stack);
+  std::vector<lutbake_Frame> footage;
+  for (const Frame &frame : frames) footage.push_back(detail::lend(frame));
+
+  auto owner = std::make_shared<Table::Owner>();
+  lutbake_FootageBakedOrBakeFailureOrFootageFailure ended;
+  detail::require_returned(lutbake_try_bake_for_footage(&owner->heap, {lent.data(), lent.size()},
+                                                        {sizes.data(), sizes.size()}, tolerance,
+                                                        {footage.data(), footage.size()}, allowance, &ended));
+  if (ended.kind == lutbake_FootageBakedOrBakeFailureOrFootageFailure_ok) {
+    owner->handle = ended.ok.lut;
+    return {Table(owner), detail::copy_of(ended.ok.reports), ended.ok.worst_gray};
+  }
+
+  if (ended.failed.kind == lutbake_BakeFailureOrFootageFailure_BakeFailure) {
+    throw std::invalid_argument(detail::message_of(lutbake_try_BakeFailure_message, ended.failed.BakeFailure));
+  }
+  const lutbake_FootageFailure &failure = ended.failed.FootageFailure;
+  std::string message = detail::message_of(lutbake_try_FootageFailure_message, failure);
+  if (failure.kind != lutbake_FootageFailure_falls_short) throw std::invalid_argument(message);
+  throw FootageFallsShort(message, failure.falls_short);
 }
 
 }  // namespace lutbake

@@ -12,7 +12,9 @@
 
 #include "lutbake.hpp"
 
+using lutbake::bake_for_footage;
 using lutbake::Differences;
+using lutbake::FootageFallsShort;
 using lutbake::Frame;
 using lutbake::Layout;
 using lutbake::Rgb;
@@ -253,9 +255,96 @@ static void a_comparison_that_is_refused_says_why() {
   thrown_by<std::invalid_argument>([&] { lutbake::compare({table}, table, {pixels, 12, Layout(2)}, 0.1); });
 }
 
+static void a_bake_for_footage_reports_on_each_frame_either_way() {
+  const Table look(9, numbers_of(9, dented));
+  const std::vector<float> black(3000), pixels = dent_pixels();
+  const std::vector<Frame> frames = {frame_of(black), frame_of(pixels, Layout::rgba)};
+  auto are_right = [](const std::vector<lutbake::FrameReport> &reports) {
+    return reports.size() == 2 && reports[0].pixels == 1000 && reports[0].over == 0 &&
+           is_the_dents_report(reports[1], 2);
+  };
+
+  lutbake::FootageBaked baked = bake_for_footage({look}, {9, 2}, 0.125, frames, 400'000);
+  EXPECT(baked.table.numbers() == numbers_of(2, dented) && are_right(baked.reports));
+
+  auto miss = thrown_by<FootageFallsShort>([&] { bake_for_footage({look}, {3, 2}, 0.125, frames, 399'999); });
+  EXPECT(miss.size == 3 && are_right(miss.reports) && miss.short_frame == 1 && miss.least_tolerance == 0.25);
+  EXPECT(std::string(miss.what()) ==
+         "no allowed size is good enough: at size 3, frame 1 falls short, "
+         "and the least tolerance that would do is 0.25");
+  EXPECT(std::memcmp(pixels.data(), dent_pixels().data(), pixels.size() * sizeof(float)) == 0);
+}
+
+static void a_bake_for_footage_reports_its_worst_gray_either_way() {
+  const Table look(3, numbers_of(3, red_squared));
+  const std::vector<float> black(3);
+  auto miss = thrown_by<FootageFallsShort>([&] { bake_for_footage({look}, {2}, 0.1, {frame_of(black)}, 1'000'000); });
+  EXPECT(!miss.short_frame && std::abs(miss.least_tolerance - 0.24994) < 5e-6);
+
+  // The tolerance is read from the message, as a colorist would.
+  double told = std::strtod(std::strrchr(miss.what(), ' '), nullptr);
+  lutbake::FootageBaked baked = bake_for_footage({look}, {2}, told, {frame_of(black)}, 1'000'000);
+  for (const lutbake::Comparison &worst : {miss.worst_gray, baked.worst_gray}) {
+    EXPECT(worst.difference == told && told == miss.least_tolerance && worst.color.r == worst.color.b);
+    EXPECT(same(worst.from_stack, look.map(worst.color)) && same(worst.from_table, baked.table.map(worst.color)));
+  }
+}
+
+static void a_bake_for_footage_that_is_refused_says_why() {
+  const Table table(2, numbers_of(2, unchanged));
+  const float pixels[12] = {};
+  const Frame good = {pixels, 12};
+  EXPECT(refusal([&] { bake_for_footage({table}, {}, 0.1, {good}, 0); }) == "no sizes are allowed");
+  EXPECT(refusal([&] { bake_for_footage({table}, {2}, 0.1, {}, 0); }) == "there are no frames");
+  EXPECT(refusal([&] { bake_for_footage({table}, {2}, 0.1, {good}, 1'000'001); }) ==
+         "the allowance has to be 0 to 1000000 pixels per million, not 1000001");
+  EXPECT(refusal([&] { bake_for_footage({table}, {2}, 0.1, {good, {pixels, 7}, {nullptr, 0}}, 0); }) ==
+         "frame 1 ends partway through a pixel");
+  thrown_by<std::invalid_argument>([&] { bake_for_footage({table}, {2}, 0.1, {good, {pixels, 12, Layout(2)}}, 0); });
+}
+
+static void threads_judge_one_frame_at_the_same_time() {
+  const std::vector<Table> stack = {Table(9, numbers_of(9, dented))};
+  const std::vector<float> pixels = dent_pixels();
+  const Frame frame = frame_of(pixels, Layout::rgba);
+  std::vector<std::thread> threads;
+  for (int k = 0; k < 4; k++) {
+    threads.emplace_back([&] {
+      for (int round = 0; round < 50; round++) {
+        Table baked = bake_for_footage(stack, {2, 9}, 0.25, {frame}, 200'000).table;
+        EXPECT(is_the_dents_report(lutbake::compare(stack, baked, frame, 0.25).report, 1));
+        auto miss = thrown_by<FootageFallsShort>([&] { bake_for_footage(stack, {2}, 0, {frame}, 0); });
+        EXPECT(miss.least_tolerance == 0.5);
+      }
+    });
+  }
+  for (std::thread &thread : threads) thread.join();
+}
+
+static Rgb bumped(Rgb color) { return same(color, {0.5f, 0, 0}) ? Rgb{0.75f, 0, 0} : color; }
+
+static void one_pixel_too_many_fails_a_4k_frame_even_the_last_of_ten() {
+  const Table bump(3, numbers_of(3, bumped));
+  const std::size_t count = 3840 * 2160;
+  std::vector<float> pixels(3 * count);
+  for (std::size_t i = 0; i < 8294; i++) pixels[3 * 1000 * i] = 0.5f;
+  lutbake::FootageBaked baked = bake_for_footage({bump}, {2, 3}, 0.125, {frame_of(pixels)}, 1000);
+  EXPECT(baked.table.size() == 2 && baked.reports[0].pixels == count && baked.reports[0].over == 8294);
+
+  std::vector<float> worse = pixels;
+  worse[3 * (count - 1)] = 0.5f;
+  EXPECT(bake_for_footage({bump}, {2, 3}, 0.125, {frame_of(worse)}, 1000).table.size() == 3);
+
+  std::vector<Frame> frames(9, frame_of(pixels));
+  frames.push_back(frame_of(worse));
+  auto miss = thrown_by<FootageFallsShort>([&] { bake_for_footage({bump}, {2}, 0.125, frames, 1000); });
+  EXPECT(miss.short_frame == 9 && miss.least_tolerance == 0.25);
+  EXPECT(miss.reports.size() == 10 && miss.reports[8].over == 8294 && miss.reports[9].over == 8295);
+}
+
 // Returns what each call makes of subnormals, NaNs and numbers that need rounding, between `enter` and `leave`.
 template <class Enter, class Leave>
-static std::vector<float> results_between(Enter enter, Leave leave) {
+static std::vector<double> results_between(Enter enter, Leave leave) {
   auto faint = [](Rgb color) { return Rgb{color.r * 1e-40f, color.g * color.b / 3, 3e38f * color.b}; };
   const std::vector<float> numbers = numbers_of(4, faint);
   std::vector<float> results = numbers_of(5, [](Rgb color) { return Rgb{color.r / 3, color.g * 1e-40f, color.b}; });
@@ -267,15 +356,20 @@ static std::vector<float> results_between(Enter enter, Leave leave) {
   Rgb one = table.map({0.3f, 0.7f, NAN});
   std::vector<float> baked = lutbake::bake({table}, {6}, INFINITY).table.numbers();
   thrown_by<std::invalid_argument>([&] { lutbake::bake({table}, {6}, NAN); });
+  lutbake::Compared compared = lutbake::compare({table}, Table(6, baked), frame_of(results), 0, Differences::all);
+  auto miss = thrown_by<FootageFallsShort>([&] { bake_for_footage({table}, {6}, 0, {frame_of(results)}, 0); });
   leave();
 
   results.insert(results.end(), {one.r, one.g, one.b});
   results.insert(results.end(), baked.begin(), baked.end());
-  return results;
+  std::vector<double> all = compared.differences;
+  all.insert(all.end(), {miss.least_tolerance, double(miss.reports[0].over)});
+  all.insert(all.end(), results.begin(), results.end());
+  return all;
 }
 
 static void the_tools_floating_point_mode_changes_no_result_and_is_kept() {
-  const std::vector<float> wanted = results_between([] {}, [] {});
+  const std::vector<double> wanted = results_between([] {}, [] {});
   for (int rounding : {FE_UPWARD, FE_DOWNWARD, FE_TOWARDZERO}) {
     EXPECT(wanted == results_between([&] { std::fesetround(rounding); }, [] { std::fesetround(FE_TONEAREST); }));
   }
@@ -396,6 +490,13 @@ static void no_call_leaks_or_gives_a_wrong_answer_wherever_memory_runs_out() {
     EXPECT(is_the_dents_report(lutbake::compare({table}, flat, frame, 0.25, Differences::all).report, 1));
   });
   run_out_of_memory_throughout([&] { refusal([&] { lutbake::compare({table}, flat, {nullptr, 0}, 0.25); }); });
+  run_out_of_memory_throughout([&] {
+    EXPECT(bake_for_footage({table}, {2, 9}, 0.25, {frame, frame}, 0).table.numbers() == numbers);
+  });
+  run_out_of_memory_throughout([&] {
+    auto miss = thrown_by<FootageFallsShort>([&] { bake_for_footage({table}, {2, 3}, 0, {frame, frame}, 200'000); });
+    EXPECT(miss.least_tolerance == 0.25 && is_the_dents_report(miss.reports.at(1), 2));
+  });
 }
 
 int main() {
@@ -413,6 +514,11 @@ int main() {
   threads_bake_from_one_stack_at_the_same_time();
   a_frame_is_compared_and_left_unchanged();
   a_comparison_that_is_refused_says_why();
+  a_bake_for_footage_reports_on_each_frame_either_way();
+  a_bake_for_footage_reports_its_worst_gray_either_way();
+  a_bake_for_footage_that_is_refused_says_why();
+  threads_judge_one_frame_at_the_same_time();
+  one_pixel_too_many_fails_a_4k_frame_even_the_last_of_ten();
   the_tools_floating_point_mode_changes_no_result_and_is_kept();
   the_largest_table_is_checked_and_baked();
   running_out_of_memory_throws_and_harms_no_table();
