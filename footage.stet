@@ -135,9 +135,11 @@ export fn bake_for_footage(
   if first_bad_frame(footage) is some(bad) { fail FootageFailure.bad_frame(bad) }
 
   // As in `bake`, a larger table can be worse, so the sizes are tried in order.
+  var suspect: Size = 0
   for size in tables.min_size..largest {
     if not sizes.has(size) { continue }
-    if try_size(stack, size, footage, tolerance, per_million) is some(baked) { return baked }
+    found = try_size(stack, size, footage, tolerance, per_million, edit suspect)
+    if found is some(baked) { return baked }
   }
 
   // This one is checked to the end, since its reports are given either way.
@@ -211,28 +213,50 @@ fn most_over(pixels: Size, allowance: Allowance) -> Size {
 }
 
 // Returns the table of this size if it's good enough, and gives up as soon as it can't be.
+// `suspect` is the frame that last fell short. It's likely to again, so it's tried before the rest.
 fn try_size(
   stack: [Table],
   size: TableSize,
   footage: [Frame],
   tolerance: F64,
   allowance: Allowance,
+  edit suspect: Size,
 ) -> FootageBaked? {
   proved require stack.size > 0, every frame in footage { is_sound(frame) }
+  proved require suspect < footage.size
+
+  claim suspect < footage.size
 
   lut = flatten(stack, size)
   worst_gray = worst_of_grays(stack, lut)
   if worst_gray.difference > tolerance { return none }
 
-  var reports = List<FrameReport>()
-  for frame in footage {
-    allowed = most_over(frame.pixel_count(), allowance)
-    report = scan(stack, lut, frame, tolerance, give_up_over: allowed).report
-    if report.over > allowed { return none }
-    reports.push(report)
+  suspects_report = try try_frame(stack, lut, footage[suspect], tolerance, allowance)
+  var reports = List.filled(footage.size, suspects_report)
+  for i, frame in footage {
+    if i == suspect { continue }
+    reports[i] = try_frame(stack, lut, frame, tolerance, allowance) else {
+      suspect = i
+      return none
+    }
   }
 
   FootageBaked { lut, reports, worst_gray }
+}
+
+// Returns the frame's report, unless too many of its pixels are over.
+fn try_frame(
+  stack: [Table],
+  lut: Table,
+  frame: Frame,
+  tolerance: F64,
+  allowance: Allowance,
+) -> FrameReport? {
+  proved require stack.size > 0, is_sound(frame)
+
+  allowed = most_over(frame.pixel_count(), allowance)
+  report = scan(stack, lut, frame, tolerance, give_up_over: allowed).report
+  if report.over <= allowed { report } else { none }
 }
 
 // Returns the least limit, of `from` or more, that no more than `allowed` differences are over.

@@ -49,6 +49,14 @@ test "a good frame doesn't make up for a bad one" {
   expect bake_for_footage([bump()], [3, 2], 0.125, footage, 250_000).lut.side() == 3
 }
 
+test "the reports stay in order when a later frame failed a smaller size" {
+  (first, second, third) = (black(1), on_the_bump(), black(7))
+  footage = [rgb_frame(first), rgb_frame(second), rgb_frame(third)]
+  baked = bake_for_footage([bump()], [2, 3, 5], 0.125, footage, 0)
+  expect baked.lut.side() == 3
+  expect baked.reports.map(report => report.pixels) == [1, 4, 7]
+}
+
 // The identity misses `bump` on these by 0.0625, 0.25, 0 and 0.125.
 fn across_the_bump() -> List<F32> {
   [0.125, 0.0, 0.0, 0.5, 0.0, 0.0, 0.0, 0.0, 1.0, 0.25, 0.0, 0.0]
