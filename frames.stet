@@ -1,5 +1,7 @@
 // Compares a single table with a stack on the pixels of one frame.
 
+part proofs/frames
+
 import ./baking { BakeFailure, check_stack_and_tolerance }
 import ./comparing { Comparison }
 import ./interpolation { map_color, map_colors }
@@ -113,8 +115,18 @@ pub fn scan(
 
   var done: Size = 0, over: Size = 0, worst_position: Size = 0, most = 0.0
   while done < total and over <= give_up_over {
+    invariant done <= total and over == over_before(stack, lut, frame, tolerance, done)
+    invariant is_worst_before(stack, lut, frame, done, worst_position, most)
+    invariant differences.size == if with_differences { done } else { 0 }
+    invariant every i, found in differences {
+      identical(found, at_pixel(stack, lut, frame, i).difference)
+    }
+
     batch = batch_differences(stack, lut, frame, done)
     for i, found in batch {
+      invariant over == over_before(stack, lut, frame, tolerance, done + i)
+      invariant is_worst_before(stack, lut, frame, done + i, worst_position, most)
+
       if found > tolerance { over += 1 }
       if found > most { (worst_position, most) = (done + i, found) }
     }
@@ -123,6 +135,7 @@ pub fn scan(
     done += batch.size
   }
 
+  proof over_only_grows(stack, lut, frame, tolerance, done)
   worst = compare_color(stack, lut, frame.color(worst_position))
   Compared { report: FrameReport { pixels: total, over, worst_position, worst }, differences }
 }
