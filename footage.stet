@@ -1,9 +1,12 @@
 // Bakes a stack into the smallest table that's good enough on the colorist's own frames.
 
+part proofs/footage
+
 import ./baking { BakeFailure, check_stack_and_tolerance, largest_of }
 import ./comparing { Comparison, is_worst_gray, worst_of_grays }
 import ./frames { Frame, FrameFault, FrameReport, scan }
-import ./reported { are_reports, has_fault, is_sound, suits, suits_frame }
+import ./reported { are_differences, are_reports, has_fault, is_report, is_sound, pixels_in }
+import ./reported { pixels_over, suits, suits_frame }
 import ./stacks { flatten, has_neutral_grays, is_flattened }
 import ./tables { Table, TableSize }
 
@@ -103,10 +106,8 @@ export fn bake_for_footage(
   }
 
   claim if fails FootageFailure(:falls_short(miss)) {
-    every other: F64 {
-      if other >= 0.0 {
-        is_enough(stack, miss.size, footage, other, allowance) == (other >= miss.least_tolerance)
-      }
+    miss.least_tolerance > tolerance and every other: F64 {
+      is_enough(stack, miss.size, footage, other, allowance) == (other >= miss.least_tolerance)
     }
   }
 
@@ -137,6 +138,11 @@ export fn bake_for_footage(
   // As in `bake`, a larger table can be worse, so the sizes are tried in order.
   var suspect: Size = 0
   for size in tables.min_size..largest {
+    // Every allowed size that has been passed over fell short.
+    invariant every smaller in sizes {
+      if smaller < size { not is_enough(stack, smaller, footage, tolerance, allowance) }
+    }
+
     if not sizes.has(size) { continue }
     found = try_size(stack, size, footage, tolerance, per_million, edit suspect)
     if found is some(baked) { return baked }
@@ -145,21 +151,14 @@ export fn bake_for_footage(
   // This one is checked to the end, since its reports are given either way.
   lut = flatten(stack, largest)
   worst_gray = worst_of_grays(stack, lut)
-  reports = footage.map(frame => scan(stack, lut, frame, tolerance, frame.pixel_count()).report)
+  reports = report_on_each(stack, lut, footage, tolerance)
   short_frame = reports.find_where(report => report.over > most_over(report.pixels, per_million))
+  proof judge_by_reports(stack, lut, footage, tolerance, per_million, reports)
   if short_frame is none and worst_gray.difference <= tolerance {
     return FootageBaked { lut, reports, worst_gray }
   }
 
-  // A frame that's good enough stays so at any larger tolerance, so only the others are read again.
-  var least = max(tolerance, worst_gray.difference)
-  for i, frame in footage {
-    allowed = most_over(frame.pixel_count(), per_million)
-    if reports[i].over <= allowed { continue }
-    again = scan(stack, lut, frame, tolerance, frame.pixel_count(), with_differences: true)
-    least = least_limit(take again.differences, allowed, from: least)
-  }
-
+  least = least_tolerance(stack, lut, footage, tolerance, per_million, reports, worst_gray)
   miss = FootageMiss { size: largest, reports, worst_gray, short_frame, least_tolerance: least }
   fail FootageFailure.falls_short(miss)
 }
@@ -200,6 +199,9 @@ spec fn is_first_bad(footage: [Frame], bad: BadFrame) -> Bool {
 }
 
 fn first_bad_frame(footage: [Frame]) -> BadFrame? {
+  claim (result is none) == every frame in footage { is_sound(frame) }
+  claim if result is some(bad) { is_first_bad(footage, bad) }
+
   for position, frame in footage {
     if frame.fault() is some(fault) { return BadFrame { position, fault } }
   }
@@ -209,6 +211,8 @@ fn first_bad_frame(footage: [Frame]) -> BadFrame? {
 
 // Returns how many of a frame's pixels may be over.
 fn most_over(pixels: Size, allowance: Allowance) -> Size {
+  claim result * 1_000_000 <= allowance * pixels < (result + 1) * 1_000_000
+
   Size(i128(pixels) * allowance / million)
 }
 
@@ -223,9 +227,15 @@ fn try_size(
   edit suspect: Size,
 ) -> FootageBaked? {
   proved require stack.size > 0, every frame in footage { is_sound(frame) }
-  proved require suspect < footage.size
+  proved require tolerance >= 0.0, suspect < footage.size
 
   claim suspect < footage.size
+  claim (result is not none) == is_enough(stack, size, footage, tolerance, allowance)
+  claim if result is some(baked) {
+    identical(baked.lut, flatten(stack, size))
+      and are_reports(stack, baked.lut, footage, tolerance, baked.reports)
+      and is_worst_gray(stack, baked.lut, baked.worst_gray)
+  }
 
   lut = flatten(stack, size)
   worst_gray = worst_of_grays(stack, lut)
@@ -234,6 +244,14 @@ fn try_size(
   suspects_report = try try_frame(stack, lut, footage[suspect], tolerance, allowance)
   var reports = List.filled(footage.size, suspects_report)
   for i, frame in footage {
+    invariant suspect == old suspect and reports.size == footage.size
+    invariant every j in 0..footage.size {
+      if j < i or j == suspect {
+        suits_frame(stack, lut, footage[j], tolerance, allowance)
+          and is_report(stack, lut, footage[j], tolerance, reports[j])
+      }
+    }
+
     if i == suspect { continue }
     reports[i] = try_frame(stack, lut, frame, tolerance, allowance) else {
       suspect = i
@@ -254,16 +272,112 @@ fn try_frame(
 ) -> FrameReport? {
   proved require stack.size > 0, is_sound(frame)
 
+  claim (result is not none) == suits_frame(stack, lut, frame, tolerance, allowance)
+  claim if result is some(report) { is_report(stack, lut, frame, tolerance, report) }
+
   allowed = most_over(frame.pixel_count(), allowance)
   report = scan(stack, lut, frame, tolerance, give_up_over: allowed).report
   if report.over <= allowed { report } else { none }
 }
 
+fn report_on_each(
+  stack: [Table],
+  lut: Table,
+  footage: [Frame],
+  tolerance: F64,
+) -> List<FrameReport> {
+  proved require stack.size > 0, every frame in footage { is_sound(frame) }
+
+  claim are_reports(stack, lut, footage, tolerance, result)
+
+  footage.map(frame => scan(stack, lut, frame, tolerance, frame.pixel_count()).report)
+}
+
+// Returns the least tolerance that would do for a table that fell short.
+fn least_tolerance(
+  stack: [Table],
+  lut: Table,
+  footage: [Frame],
+  tolerance: F64,
+  allowance: Allowance,
+  reports: [FrameReport],
+  worst_gray: Comparison,
+) -> F64 {
+  proved require stack.size > 0, tolerance >= 0.0, every frame in footage { is_sound(frame) }
+  proved require are_reports(stack, lut, footage, tolerance, reports)
+  proved require worst_gray.difference >= 0.0, is_worst_gray(stack, lut, worst_gray)
+  proved require not suits(stack, lut, footage, tolerance, allowance)
+
+  claim result > tolerance
+  claim every other: F64 {
+    suits(stack, lut, footage, other, allowance) == (other >= result)
+  }
+
+  proof every_frame_gets_easier(stack, lut, footage, tolerance)
+  var least = max(tolerance, worst_gray.difference)
+  for i, frame in footage {
+    invariant least >= tolerance
+    invariant every other: F64 {
+      if other >= tolerance {
+        suits(stack, lut, footage[..i], other, allowance) == (other >= least)
+      }
+    }
+
+    // A frame that's good enough stays so at a larger tolerance, so only the others are read again.
+    if reports[i].over > most_over(frame.pixel_count(), allowance) {
+      least = least_for_frame(stack, lut, frame, allowance, from: least)
+    }
+  }
+
+  least
+}
+
+// Returns the least tolerance, of `from` or more, at which a frame is within the allowance.
+fn least_for_frame(
+  stack: [Table],
+  lut: Table,
+  frame: Frame,
+  allowance: Allowance,
+  from: F64,
+) -> F64 {
+  proved require stack.size > 0, is_sound(frame), from >= 0.0
+
+  claim result >= from
+  claim every other: F64 {
+    if other >= from {
+      suits_frame(stack, lut, frame, other, allowance) == (other >= result)
+    }
+  }
+
+  pixels = frame.pixel_count()
+  all = scan(stack, lut, frame, from, give_up_over: pixels, with_differences: true).differences
+  prove every other: F64 {
+    pixels_over(stack, lut, frame, other) == count_over(all, other)
+  } by {
+    counts_alike(stack, lut, frame, all, other)
+  }
+
+  least_limit(all, most_over(pixels, allowance), from)
+}
+
 // Returns the least limit, of `from` or more, that no more than `allowed` differences are over.
 fn least_limit(take differences: List<F64>, allowed: Size, from: F64) -> F64 {
+  proved require from >= 0.0
+
+  claim result >= from
+  claim every limit: F64 {
+    if limit >= from {
+      (count_over(old differences, limit) <= allowed) == (limit >= result)
+    }
+  }
+
   var over = differences
   over.retain(found => found > from)
+  proof filter_keeps_counts(old differences, from)
   if over.size <= allowed { return from }
+
+  spec unsorted = over
   over.sort()
+  proof sorted_gives_limit(unsorted, over, allowed)
   over[over.size - 1 - allowed]
 }

@@ -1,0 +1,122 @@
+// The counting behind an allowance, and behind the least tolerance.
+
+part of footage
+
+proof fn judge_by_reports(
+  stack: [Table],
+  lut: Table,
+  footage: [Frame],
+  tolerance: F64,
+  allowance: Allowance,
+  reports: [FrameReport],
+) {
+  require are_reports(stack, lut, footage, tolerance, reports)
+
+  claim every i, report in reports {
+    suits_frame(stack, lut, footage[i], tolerance, allowance)
+      == (report.over <= most_over(report.pixels, allowance))
+  }
+}
+
+// Whether a larger tolerance than this has no more pixels over, and a smaller one no fewer.
+spec fn gets_easier(stack: [Table], lut: Table, frame: Frame, tolerance: F64) -> Bool {
+  here = pixels_over(stack, lut, frame, tolerance)
+  every other: F64 {
+    there = pixels_over(stack, lut, frame, other)
+    if other >= tolerance {
+      there <= here
+    } else if other < tolerance {
+      there >= here
+    } else {
+      true
+    }
+  }
+}
+
+proof fn every_frame_gets_easier(stack: [Table], lut: Table, footage: [Frame], tolerance: F64) {
+  claim every frame in footage { gets_easier(stack, lut, frame, tolerance) }
+
+  prove every frame in footage {
+    every other: F64 {
+      if other >= tolerance {
+        pixels_over(stack, lut, frame, other) <= pixels_over(stack, lut, frame, tolerance)
+      }
+    }
+  } by {
+    fewer_are_over(stack, lut, frame, tolerance, other)
+  }
+
+  prove every frame in footage {
+    every other: F64 {
+      if other <= tolerance {
+        pixels_over(stack, lut, frame, other) >= pixels_over(stack, lut, frame, tolerance)
+      }
+    }
+  } by {
+    fewer_are_over(stack, lut, frame, other, tolerance)
+  }
+}
+
+proof fn fewer_are_over(stack: [Table], lut: Table, frame: Frame, smaller: F64, larger: F64) {
+  require smaller <= larger
+
+  claim pixels_over(stack, lut, frame, larger) <= pixels_over(stack, lut, frame, smaller)
+}
+
+spec fn count_over(differences: [F64], limit: F64) -> Int {
+  differences.count(found => found > limit)
+}
+
+proof fn counts_alike(stack: [Table], lut: Table, frame: Frame, differences: [F64], limit: F64) {
+  require are_differences(stack, lut, frame, differences)
+
+  claim pixels_over(stack, lut, frame, limit) == count_over(differences, limit)
+}
+
+proof fn filter_keeps_counts(all: [F64], from: F64) {
+  claim every limit: F64 {
+    if limit >= from {
+      count_over(all.filter(found => found > from), limit) == count_over(all, limit)
+    }
+  } by {
+    filter_keeps_count(all, from, limit)
+  }
+}
+
+proof fn filter_keeps_count(all: [F64], from: F64, limit: F64) {
+  require limit >= from
+
+  claim count_over(all.filter(found => found > from), limit) == count_over(all, limit)
+}
+
+// No more than `allowed` differences are over a limit just if it reaches the next largest.
+proof fn sorted_gives_limit(unsorted: [F64], sorted: [F64], allowed: Int) {
+  require 0 <= allowed < sorted.size, is_permutation(sorted, unsorted)
+  require every j in 0..sorted.size {
+    every i in 0..j + 1 { sorted[i] <= sorted[j] }
+  }
+
+  spec at = sorted.size - 1 - allowed
+  claim every limit: F64 {
+    if limit >= 0.0 {
+      (count_over(unsorted, limit) <= allowed) == (limit >= sorted[at])
+    }
+  } by {
+    permutation_filter(sorted, unsorted, found => found > limit)
+    prove count_over(sorted, limit) == count_over(unsorted, limit)
+    sorted_count(sorted, allowed, limit)
+  }
+}
+
+proof fn sorted_count(sorted: [F64], allowed: Int, limit: F64) {
+  require 0 <= allowed < sorted.size, limit >= 0.0
+  require every j in 0..sorted.size {
+    every i in 0..j + 1 { sorted[i] <= sorted[j] }
+  }
+
+  spec at = sorted.size - 1 - allowed
+  claim (count_over(sorted, limit) <= allowed) == (limit >= sorted[at])
+
+  count_join(sorted[..at], sorted[at..], found => found > limit)
+  count_join(sorted[..at + 1], sorted[at + 1..], found => found > limit)
+}
