@@ -5,8 +5,8 @@ part proofs/footage
 import ./baking { BakeFailure, check_stack_and_tolerance, largest_of }
 import ./comparing { Comparison, is_worst_gray, worst_of_grays }
 import ./frames { Frame, FrameFault, FrameReport, scan }
-import ./reported { are_differences, are_reports, has_fault, is_report, is_sound, pixels_in }
-import ./reported { pixels_over, suits, suits_frame }
+import ./reported { are_differences, are_reports, has_fault, has_none_over, is_report, is_sound }
+import ./reported { pixels_in, pixels_over, suits, suits_frame }
 import ./stacks { flatten, has_neutral_grays, is_flattened }
 import ./tables { Table, TableSize }
 
@@ -88,6 +88,20 @@ export fn bake_for_footage(
     every size in sizes {
       if size < result.lut.size { not is_enough(stack, size, footage, tolerance, allowance) }
     }
+  }
+
+  // A lone table is never refused or made larger if its own size is allowed.
+  claim if makes_sense and stack.size == 1 and sizes.has(stack[0].size) {
+    succeeds and result.lut.size <= stack[0].size
+  } by {
+    fits_own_size(stack, footage, tolerance, allowance)
+  }
+
+  // With no allowance, not one pixel is over. This doesn't depend on how pixels are counted.
+  claim if succeeds and allowance == 0 {
+    every frame in footage { has_none_over(stack, result.lut, frame, tolerance) }
+  } by {
+    none_are_over(stack, result.lut, footage, tolerance)
   }
 
   // The table is the one that `bake` makes at that size.

@@ -40,6 +40,10 @@ pub spec fn pixels_over(stack: [Table], lut: Table, frame: Frame, tolerance: F64
   range_list(0, pixels_in(frame)).count(i => at_pixel(stack, lut, frame, i).difference > tolerance)
 }
 
+pub spec fn has_none_over(stack: [Table], lut: Table, frame: Frame, tolerance: F64) -> Bool {
+  every i in 0..pixels_in(frame) { at_pixel(stack, lut, frame, i).difference <= tolerance }
+}
+
 // Whether the counts are right, and the worst pixel is the first of those that differ most.
 pub spec fn is_report(
   stack: [Table],

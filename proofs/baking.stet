@@ -7,6 +7,16 @@ proof fn fits_own_size(stack: [Table], tolerance: F64) {
 
   claim is_enough(stack, stack[0].size, tolerance)
 
+  matches_at_own_size(stack, tolerance)
+}
+
+pub proof fn matches_at_own_size(stack: [Table], tolerance: F64) {
+  require stack.size == 1, tolerance >= 0.0
+
+  claim every color: Rgb {
+    comparison_at(stack, flatten(stack, stack[0].size), color).difference <= tolerance
+  }
+
   (lut, flat) = (stack[0], flatten(stack, stack[0].size))
   prove every red in 0..lut.size {
     every green in 0..lut.size {

@@ -18,6 +18,43 @@ proof fn judge_by_reports(
   }
 }
 
+proof fn fits_own_size(stack: [Table], footage: [Frame], tolerance: F64, allowance: Int) {
+  require stack.size == 1, tolerance >= 0.0, allowance >= 0
+
+  claim is_enough(stack, stack[0].size, footage, tolerance, allowance)
+
+  baking.matches_at_own_size(stack, tolerance)
+  lut = flatten(stack, stack[0].size)
+  prove every frame in footage { pixels_over(stack, lut, frame, tolerance) == 0 } by {
+    counts_none(stack, lut, frame, tolerance)
+  }
+}
+
+proof fn none_are_over(stack: [Table], lut: Table, footage: [Frame], tolerance: F64) {
+  require stack.size > 0, tolerance >= 0.0, suits(stack, lut, footage, tolerance, 0)
+
+  claim every frame in footage { has_none_over(stack, lut, frame, tolerance) } by {
+    counts_none(stack, lut, frame, tolerance)
+  }
+}
+
+proof fn counts_none(stack: [Table], lut: Table, frame: Frame, tolerance: F64) {
+  require stack.size > 0, tolerance >= 0.0
+
+  claim (pixels_over(stack, lut, frame, tolerance) == 0)
+    == has_none_over(stack, lut, frame, tolerance)
+
+  prove every i in 0..pixels_in(frame) {
+    range_list(0, pixels_in(frame))[i] == i
+      and reported.at_pixel(stack, lut, frame, i).difference >= 0.0
+  }
+
+  count_range(
+    range_list(0, pixels_in(frame)),
+    i => reported.at_pixel(stack, lut, frame, i).difference > tolerance,
+  )
+}
+
 // Whether a larger tolerance than this has no more pixels over, and a smaller one no fewer.
 spec fn gets_easier(stack: [Table], lut: Table, frame: Frame, tolerance: F64) -> Bool {
   here = pixels_over(stack, lut, frame, tolerance)
