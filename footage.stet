@@ -5,8 +5,8 @@ part proofs/footage
 import ./baking { BakeFailure, check_stack_and_tolerance, largest_of }
 import ./comparing { Comparison, is_worst_gray, worst_of_grays }
 import ./frames { Frame, FrameFault, FrameReport, scan }
-import ./reported { are_differences, are_reports, has_fault, has_none_over, is_report, is_sound }
-import ./reported { pixels_in, pixels_over, suits, suits_frame }
+import ./reported { are_reports, has_fault, has_none_over, is_report, is_sound, pixels_in }
+import ./reported { pixels_over, suits, suits_frame }
 import ./stacks { flatten, has_neutral_grays, is_flattened }
 import ./tables { Table, TableSize }
 
@@ -169,6 +169,8 @@ export fn bake_for_footage(
   short_frame = reports.find_where(report => report.over > most_over(report.pixels, per_million))
   proof judge_by_reports(stack, lut, footage, tolerance, per_million, reports)
   if short_frame is none and worst_gray.difference <= tolerance {
+    // This names the size that's good enough, which spares the prover a long search.
+    prove sizes.has(largest) and is_enough(stack, largest, footage, tolerance, allowance)
     return FootageBaked { lut, reports, worst_gray }
   }
 
@@ -258,7 +260,6 @@ fn try_size(
   suspects_report = try try_frame(stack, lut, footage[suspect], tolerance, allowance)
   var reports = List.filled(footage.size, suspects_report)
   for i, frame in footage {
-    invariant suspect == old suspect and reports.size == footage.size
     invariant every j in 0..footage.size {
       if j < i or j == suspect {
         suits_frame(stack, lut, footage[j], tolerance, allowance)
@@ -365,12 +366,6 @@ fn least_for_frame(
 
   pixels = frame.pixel_count()
   all = scan(stack, lut, frame, from, give_up_over: pixels, with_differences: true).differences
-  prove every other: F64 {
-    pixels_over(stack, lut, frame, other) == count_over(all, other)
-  } by {
-    counts_alike(stack, lut, frame, all, other)
-  }
-
   least_limit(all, most_over(pixels, allowance), from)
 }
 
@@ -387,7 +382,6 @@ fn least_limit(take differences: List<F64>, allowed: Size, from: F64) -> F64 {
 
   var over = differences
   over.retain(found => found > from)
-  proof filter_keeps_counts(old differences, from)
   if over.size <= allowed { return from }
 
   spec unsorted = over

@@ -115,6 +115,7 @@ pub fn scan(
 
   var done: Size = 0, over: Size = 0, worst_position: Size = 0, most = 0.0
   while done < total and over <= give_up_over {
+    // The count, the worst pixel and the differences are right for the pixels that are done.
     invariant done <= total and over == over_before(stack, lut, frame, tolerance, done)
     invariant is_worst_before(stack, lut, frame, done, worst_position, most)
     invariant differences.size == if with_differences { done } else { 0 }

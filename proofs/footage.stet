@@ -48,11 +48,6 @@ proof fn counts_none(stack: [Table], lut: Table, frame: Frame, tolerance: F64) {
     range_list(0, pixels_in(frame))[i] == i
       and reported.at_pixel(stack, lut, frame, i).difference >= 0.0
   }
-
-  count_range(
-    range_list(0, pixels_in(frame)),
-    i => reported.at_pixel(stack, lut, frame, i).difference > tolerance,
-  )
 }
 
 // Whether a larger tolerance than this has no more pixels over, and a smaller one no fewer.
@@ -72,58 +67,10 @@ spec fn gets_easier(stack: [Table], lut: Table, frame: Frame, tolerance: F64) ->
 
 proof fn every_frame_gets_easier(stack: [Table], lut: Table, footage: [Frame], tolerance: F64) {
   claim every frame in footage { gets_easier(stack, lut, frame, tolerance) }
-
-  prove every frame in footage {
-    every other: F64 {
-      if other >= tolerance {
-        pixels_over(stack, lut, frame, other) <= pixels_over(stack, lut, frame, tolerance)
-      }
-    }
-  } by {
-    fewer_are_over(stack, lut, frame, tolerance, other)
-  }
-
-  prove every frame in footage {
-    every other: F64 {
-      if other <= tolerance {
-        pixels_over(stack, lut, frame, other) >= pixels_over(stack, lut, frame, tolerance)
-      }
-    }
-  } by {
-    fewer_are_over(stack, lut, frame, other, tolerance)
-  }
-}
-
-proof fn fewer_are_over(stack: [Table], lut: Table, frame: Frame, smaller: F64, larger: F64) {
-  require smaller <= larger
-
-  claim pixels_over(stack, lut, frame, larger) <= pixels_over(stack, lut, frame, smaller)
 }
 
 spec fn count_over(differences: [F64], limit: F64) -> Int {
   differences.count(found => found > limit)
-}
-
-proof fn counts_alike(stack: [Table], lut: Table, frame: Frame, differences: [F64], limit: F64) {
-  require are_differences(stack, lut, frame, differences)
-
-  claim pixels_over(stack, lut, frame, limit) == count_over(differences, limit)
-}
-
-proof fn filter_keeps_counts(all: [F64], from: F64) {
-  claim every limit: F64 {
-    if limit >= from {
-      count_over(all.filter(found => found > from), limit) == count_over(all, limit)
-    }
-  } by {
-    filter_keeps_count(all, from, limit)
-  }
-}
-
-proof fn filter_keeps_count(all: [F64], from: F64, limit: F64) {
-  require limit >= from
-
-  claim count_over(all.filter(found => found > from), limit) == count_over(all, limit)
 }
 
 // No more than `allowed` differences are over a limit just if it reaches the next largest.
@@ -139,8 +86,6 @@ proof fn sorted_gives_limit(unsorted: [F64], sorted: [F64], allowed: Int) {
       (count_over(unsorted, limit) <= allowed) == (limit >= sorted[at])
     }
   } by {
-    permutation_filter(sorted, unsorted, found => found > limit)
-    prove count_over(sorted, limit) == count_over(unsorted, limit)
     sorted_count(sorted, allowed, limit)
   }
 }

@@ -30,6 +30,4 @@ proof fn over_only_grows(stack: [Table], lut: Table, frame: Frame, tolerance: F6
 
   claim over_before(stack, lut, frame, tolerance, end) <= pixels_over(stack, lut, frame, tolerance)
   claim pixels_over(stack, lut, frame, tolerance) <= pixels_in(frame)
-
-  range_list_join(0, end, pixels_in(frame))
 }
