@@ -1,5 +1,5 @@
 # lutbake
-A library for a grading tool in C++. It checks three-dimensional color tables, maps pixels through them by tetrahedral interpolation, and bakes a stack of them into the smallest single table that keeps the look. Files, decoding and display are the tool's job.
+A library for a grading tool in C++. It checks three-dimensional color tables, maps pixels through them by tetrahedral interpolation, and bakes a stack of them into the smallest single table that keeps the look, either across the whole cube or on the colorist's own footage. Files, decoding and display are the tool's job.
 
 ## Building it
     stet release lutbake.stet --lib c -o dist/c
@@ -8,7 +8,7 @@ A library for a grading tool in C++. It checks three-dimensional color tables, m
     c++ -std=c++17 -O2 -Ihosts/cpp -Idist/c hosts/cpp/demo.cpp dist/c/*.o dist/c/liblutbake.a -pthread -o dist/demo
     dist/demo
 
-The demo bakes a camera, a film look and a screen at four tolerances. Put your own file in its place, and include [lutbake.hpp](hosts/cpp/lutbake.hpp):
+The demo bakes a camera, a film look and a screen at four tolerances. Then it bakes a log camera's stack for two shots, and paints where the table is off. Put your own file in its place, and include [lutbake.hpp](hosts/cpp/lutbake.hpp):
 
 ```cpp
 #include <cstdio>
@@ -43,7 +43,7 @@ int main() {
 - **A baked table** has the stack's own color at each grid point. If it's the size of the first table, those colors start from that table's entries, so a lone table comes back unchanged at its own size. Entries aren't fitted, which keeps black and white exact but can cost a size: x * x within 0.125 takes size 3, where x - 0.125 would do at size 2.
 - **The allowed sizes** are those that the caller lists, since each camera or LUT box takes different ones. Each is from 2 to 256, which is the range of the .cube format.
 - **If no size is good enough,** what's reported is about the largest allowed size, though a smaller one may have come closer.
-- **The checked colors** are put into both the stack's first table and the baked one. They are:
+- **The checked colors** of `bake` are put into both the stack's first table and the baked one. They are:
   - the baked table's grid points, and the middles of its edges, faces and cells
   - the colors of a grid of the same size as each table in the stack
   - all 4,096 grays of a 12-bit signal
@@ -58,7 +58,44 @@ Every entry of the stack's first table is reached, but a bake doesn't search bac
 
 For example, take a 33-point table of clamp(0.5 + 2(x - 0.5)) on each channel, and then a 65-point identity with 0.1 added to red at grid point (21, 33, 41). With sizes 17, 33 and 65 and a tolerance of 1/1023, the bake gives size 17 and a worst difference of 0. Yet the color (0.4140625, 0.5078125, 0.5703125) is off by 0.1, which is about 100 times the tolerance.
 
-If certain colors matter, such as those of a shot, `apply` both the stack and the baked table to them, and compare.
+If certain colors matter, such as those of a shot, `compare` the table with the stack on them, or bake for that footage.
+
+## Judging a table on your own footage
+With a log camera, `bake` can fail at any useful tolerance, over saturated colors that no shot has. These two calls look at your own frames instead.
+
+```cpp
+std::vector<lutbake::Frame> frames = {{wide.data(), wide.size()}, {close.data(), close.size(), lutbake::Layout::rgba}};
+try {
+  // Up to 1,000 pixels per million of each frame may be more than two 10-bit code values off.
+  lutbake::FootageBaked baked = lutbake::bake_for_footage(stack, {17, 33, 65}, 2.0 / 1023, frames, 1000);
+
+  // Any table can be compared on any frame. `differences` has one number for each pixel, to paint with.
+  auto [report, differences] = lutbake::compare(stack, baked.table, frames[0], 2.0 / 1023, lutbake::Differences::all);
+} catch (const lutbake::FootageFallsShort &miss) {
+  std::puts(miss.what());  // The same bake would succeed at miss.least_tolerance.
+}
+```
+
+**A table that's baked for footage is vouched for only on those frames and the 4,096 grays.** Any other color can be off by any amount, even in the next frame of the same shot. **A pixel that's over may be off by any amount too,** since the allowance only limits how many there are. So look at each report's worst pixel.
+
+- **Frames** may differ in length and layout. They're never changed, and alpha plays no part. Out-of-range values and NaN are treated as by `apply`. Frames and pixels count from 0.
+- **A pixel is over** if its difference is more than the tolerance.
+- **A report** has the number of pixels, how many are over, and the worst: its position, its color as given, what the stack and the table make of it, and the difference. Of equally bad pixels, the first is worst.
+- **A size is good enough** if, in each frame by itself, the pixels over times a million are at most the allowance times the frame's pixels. Every gray has to be within the tolerance too, whatever the allowance.
+- **The answer** is the table that `bake` would make at the smallest such size, with a report for each frame and the worst gray.
+- **A miss** has no table. It has the largest allowed size's reports and worst gray, and the least tolerance at which that size would do with the same allowance. Its message gives that tolerance exactly, and names the first frame that falls short, or else the grays. A bake at that tolerance may find that a smaller size does too.
+- **A refusal** throws `std::invalid_argument`, with the reason. NOTES.md lists what's refused.
+
+Ten 4K frames are 1.0 GB of the tool's memory, or 1.3 GB with alpha, and the library doesn't copy them. These figures are for one core of a cloud machine, and a stack of three tables of size 33 to 65.
+
+| Call | Time | Memory, beyond the frames and the stack |
+|-|-|-|
+| Comparing one 4K frame | 0.25 s | next to none |
+| The same, with every difference | 0.4 s | 130 MB, of which the result keeps 66 |
+| Baking for ten 4K frames, at sizes 17, 33 and 65 | 2.5 s | under 10 MB |
+| The same, if it misses | 5 to 10 s | up to 140 MB |
+
+A size that's too small is dropped at the first frame that falls short, so it usually costs little, but each can cost up to the 2.5 s. Trying size 256 takes 470 MB. With three tables of that size, and every size up to 255 failing on the footage's very last pixel, a miss took just over two minutes.
 
 ## What's proved
 These hold for every size of table, and for any numbers.
@@ -68,11 +105,15 @@ These hold for every size of table, and for any numbers.
 - A gray stays exactly gray through a table whose own grays are neutral. A table that's baked from such tables has neutral grays too.
 - Each pixel of a buffer gets exactly what that color would get by itself, and its alpha is left alone. A buffer is refused exactly when it ends partway through a pixel, and is then unchanged.
 - The checked colors are all of those that are listed above, and no others. [checked.stet](checked.stet) defines them, as floats.
-- A baked table has an allowed size, holds the stack's color at each grid point, and is within the tolerance on every checked color. A table that was baked at any smaller allowed size wouldn't be. That says nothing of a smaller table whose entries were fitted some other way.
-- Given sensible arguments, a bake fails only if no allowed size is good enough. Otherwise it's refused, and names an argument that's wrong.
-- A lone table whose own size is allowed is always baked, to that size or a smaller one, even at a tolerance of 0.
-- The color that a bake reports, either way, is the worst of those checked, and what it says the stack and the table make of that color is right.
-- No numbers make the library panic. Checking a table, applying one and baking always end.
+- A table from `bake` has an allowed size, holds the stack's color at each grid point, and is within the tolerance on every checked color. A table that was baked at any smaller allowed size wouldn't be. That says nothing of a smaller table whose entries were fitted some other way.
+- Given sensible arguments, either bake fails only if no allowed size is good enough. Otherwise it's refused, and names an argument that's wrong.
+- A lone table whose own size is allowed is always baked by either call, to that size or a smaller one, even at a tolerance of 0.
+- The color that `bake` reports, either way, is the worst of those checked, and what it says the stack and the table make of that color is right.
+- A frame's report, and each pixel's difference, is exactly what applying the stack and the table to that frame gives. [reported.stet](reported.stet) defines them. Comparing is refused exactly when the stack, the tolerance or the frame is wrong, and names one that is.
+- A table that's baked for footage has an allowed size, and holds the same colors as `bake`'s at that size. It keeps every frame within the allowance and every checked gray within the tolerance, and the table of no smaller allowed size would. With an allowance of 0, no pixel is over.
+- The reports and the worst gray of a bake for footage are right, whether it succeeds or misses. A miss names the first frame that falls short, or else the grays do fall short. A refusal that names a frame names the first bad one.
+- After such a miss, the largest allowed size is good enough at the least tolerance and at any larger one, and at nothing less.
+- No numbers make the library panic. Checking a table, applying one, comparing and baking always end.
 
 The proofs are about the Stet code, and don't cover time or memory. They assume that the tool passes valid pointers, and that the generated C puts the processor in its default floating-point mode for each call.
 
@@ -80,10 +121,11 @@ The proofs are about the Stet code, and don't cover time or memory. They assume 
 - That a mapped channel stays within the range of the table's entries, and that a grid point gets exactly its entry where a float can hold that point.
 - That the scattered colors are spread evenly. They reach every cell of a 33-point table.
 - The wording of the messages, and that a miss's message gives its numbers exactly.
+- Which of several bad arguments a refusal names, and which of equally bad grays is reported.
 - That the tool's rounding mode changes no result, and on x86-64 nor does flushing to zero or trapping. There the tool is also seen to get its mode back.
-- The C++ header and the built library: that arguments and results cross unchanged, that threads can share tables, and that a lack of memory throws `std::bad_alloc`. Nothing leaks in those tests, even when memory runs out partway through a call. test/hosts.sh runs those tests and the demo.
+- The C++ header and the built library: that arguments and results cross unchanged, that threads can share tables and frames, and that a lack of memory throws `std::bad_alloc`. Nothing leaks in those tests, even when memory runs out partway through a call. test/hosts.sh runs those tests and the demo.
 
-The interpolation is also compared with a second, plain model, at sizes 2 to 7, 17, 32, 33, 64 and 65.
+The interpolation is also compared with a second, plain model, at sizes 2 to 7, 17, 32, 33, 64 and 65. Comparing and baking for footage are tested against a model that applies the tables to copies of the frames.
 
 ## What's checked at run time
 A `Layout` that's neither `rgb` nor `rgba` is refused as the call enters the library, and throws `std::invalid_argument`.

@@ -1,5 +1,5 @@
-// Checks and applies three-dimensional color tables, and bakes a stack of them into one.
-// The exports are in the modules that this one imports.
+// Checks and applies three-dimensional color tables, and bakes a stack of them into one, for any
+// picture or for some footage. The exports are in the modules that this one imports.
 
 // A panic would end the grading tool, so a release has to rule them all out.
 must not panic
