@@ -17,6 +17,12 @@ pub fn random_color(edit rng: random.Rng) -> Rgb {
   rgb(F32(rng.float() * 1.2 - 0.1), F32(rng.float() * 1.2 - 0.1), F32(rng.float() * 1.2 - 0.1))
 }
 
+// Numbers at which dividing or multiplying is likely to go wrong.
+pub fn odd_numbers() -> List<F32> {
+  (most, infinity) = (F32.max_value(), F32.infinity())
+  [0.0, -0.0, 1e-45, 1e-39, 0.3, 1.0, 1.25, -0.125, most, infinity, -infinity, F32.nan()]
+}
+
 // Returns the table that has `look(color)` at each grid point.
 pub fn table_of(size: Int, look: fn(Rgb) -> Rgb) -> Table {
   var numbers = List<F32>()
@@ -31,6 +37,10 @@ pub fn table_of(size: Int, look: fn(Rgb) -> Rgb) -> Table {
   }
 
   Table.new(size, numbers) catch damage { panic("{damage}") }
+}
+
+pub fn negative() -> Table {
+  table_of(2, color => rgb(1.0 - color.r, 1.0 - color.g, 1.0 - color.b))
 }
 
 pub fn random_table(size: Int, edit rng: random.Rng) -> Table {
