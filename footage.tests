@@ -4,7 +4,8 @@ import ./frames { compare }
 import ./pixels { Layout }
 import ./rgb as measuring { Rgb }
 import ./samples { bump, gray, model_comparisons, model_report, on_the_bump, random_color }
-import ./samples { random_pixels, rgb, rgb_frame, table_of }
+import ./samples { faintly_on_the_bump, premultiplied_frame, random_pixels, rgb_frame, squared }
+import ./samples { table_of }
 
 fn black(pixels: Size) -> List<F32> { List.filled(3 * pixels, F32(0)) }
 
@@ -87,14 +88,29 @@ test "a later frame may set the least tolerance, though the first is named" {
   expect (miss.short_frame, miss.least_tolerance) == (0, 0.25)
 }
 
+test "faint pixels can do with a smaller table" {
+  numbers = faintly_on_the_bump()
+  (faint, straight) = (premultiplied_frame(numbers), Frame { numbers, layout: :rgba })
+  expect bake_for_footage([bump()], [2, 3], 0.125, [faint], 0).lut.side() == 2
+  expect bake_for_footage([bump()], [2, 3], 0.125, [straight], 0).lut.side() == 3
+}
+
+test "a clear pixel counts toward the allowance, in footage of mixed layouts" {
+  (good, bad) = (black(1000), faintly_on_the_bump())
+  footage = [rgb_frame(good), premultiplied_frame(bad)]
+  expect FootageFailure.falls_short(miss_of([bump()], [2], 0.05, footage, 0)).message()
+    == "no allowed size is good enough: at size 2, frame 1 falls short, "
+      + "and the least tolerance that would do is 0.125"
+  expect miss_of([bump()], [2], 0.05, footage, 250_000).least_tolerance == 0.0625
+
+  baked = bake_for_footage([bump()], [2], 0.05, footage, 750_000)
+  expect (baked.lut.side(), baked.reports[1].over, baked.reports[1].pixels) == (2, 3, 4)
+}
+
 test "the tolerance in a miss's message reads back exactly" (miss: FootageMiss) {
   if not miss.least_tolerance.is_finite() { return }  // No bake reports such a miss.
   shown = FootageFailure.falls_short(miss).message().words().list().last() else panic("it's blank")
   expect shown.to_float() == miss.least_tolerance
-}
-
-fn squared() -> Table {
-  table_of(3, color => rgb(color.r * color.r, color.g * color.g, color.b * color.b))
 }
 
 test "the grays have to be within the tolerance, whatever the allowance" {
@@ -155,7 +171,7 @@ test "it agrees with a model that applies every size to every pixel" (seed: Int,
     })
   })
 
-  layouts = List.filled_by(1 + rng.below(4), _ => Layout.all[rng.below(2)])
+  layouts = List.filled_by(1 + rng.below(4), _ => Layout.all[rng.below(Layout.all.size)])
   buffers = layouts.map(layout => random_pixels(1 + rng.below(600), layout, odd, edit rng))
   footage = List.filled_by(layouts.size, i => Frame { numbers: buffers[i], layout: layouts[i] })
   trials = [trial_of(stack, 2, footage), trial_of(stack, 5, footage), trial_of(stack, 6, footage)]
@@ -214,6 +230,12 @@ test "bad arguments are refused, and aren't misses" {
   expect bake_for_footage(stack, [2], 0.1, several[2..], 0) fails FootageFailure.bad_frame(
     BadFrame { position: 0, fault: :empty }
   )
+
+  cut_short = [premultiplied_frame(numbers[..6])]
+  expect bake_for_footage(stack, [2], 0.1, cut_short, 0) fails FootageFailure.bad_frame(BadFrame {
+    position: 0,
+    fault: :extra_numbers(2),
+  })
 }
 
 test "a bake with several bad arguments is refused for the first" {

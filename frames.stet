@@ -2,9 +2,10 @@
 
 part proofs/frames
 
+import ./alpha { map_premultiplied }
 import ./baking { BakeFailure, check_stack_and_tolerance }
 import ./comparing { Comparison }
-import ./interpolation { map_color, map_colors }
+import ./interpolation { map_colors }
 import ./pixels { Layout }
 import ./reported { are_differences, at_pixel, has_fault, is_report, is_sound, pixels_in }
 import ./reported { pixels_over }
@@ -68,7 +69,7 @@ export fn compare(
 fn Frame.width(self) -> Size {
   match @layout {
     :rgb => 3
-    :rgba => 4
+    :rgba | :premultiplied => 4
   }
 }
 
@@ -137,7 +138,7 @@ pub fn scan(
   }
 
   proof over_only_grows(stack, lut, frame, tolerance, done)
-  worst = compare_color(stack, lut, frame.color(worst_position))
+  worst = compare_pixel(stack, lut, frame, worst_position)
   Compared { report: FrameReport { pixels: total, over, worst_position, worst }, differences }
 }
 
@@ -150,18 +151,47 @@ fn batch_differences(stack: [Table], lut: Table, frame: Frame, start: Size) -> L
   }
 
   count = min(batch_size, frame.pixel_count() - start)
-  var from_stack = List.filled_by(count, i => frame.color(start + i))
-  var from_table = copy from_stack
-  map_through(stack, edit from_stack)
-  map_colors(lut, edit from_table)
+  (from_stack, from_table) = map_both_ways(stack, lut, frame, start, count)
   List.filled_by(count, i => difference(from_stack[i], from_table[i]))
 }
 
-fn compare_color(stack: [Table], lut: Table, color: Rgb) -> Comparison {
-  claim identical(result, comparing.comparison_at(stack, lut, color))
+fn compare_pixel(stack: [Table], lut: Table, frame: Frame, position: Size) -> Comparison {
+  proved require position < pixels_in(frame)
 
-  var mapped = [color]
-  map_through(stack, edit mapped)
-  (from_stack, from_table) = (mapped[0], map_color(lut, color))
+  claim identical(result, at_pixel(stack, lut, frame, position))
+
+  (stacked, single) = map_both_ways(stack, lut, frame, position, 1)
+  (color, from_stack, from_table) = (frame.color(position), stacked[0], single[0])
   Comparison { color, from_stack, from_table, difference: difference(from_stack, from_table) }
+}
+
+// Returns what the stack makes of `count` pixels, and what the table does.
+fn map_both_ways(
+  stack: [Table],
+  lut: Table,
+  frame: Frame,
+  start: Size,
+  count: Size,
+) -> (List<Rgb>, List<Rgb>) {
+  proved require start + count <= pixels_in(frame)
+
+  claim result.0.size == count and result.1.size == count
+  claim every i in 0..count {
+    wanted = at_pixel(stack, lut, frame, start + i)
+    identical(result.0[i], wanted.from_stack) and identical(result.1[i], wanted.from_table)
+  }
+
+  var from_stack = List.filled_by(count, i => frame.color(start + i))
+  var from_table = copy from_stack
+  if frame.layout is :premultiplied {
+    // Each table divides and multiplies for itself, so the rounding is that of applying them.
+    alphas = List.filled_by(count, i => frame.numbers[(start + i) * 4 + 3])
+    for step in stack { map_premultiplied(step, edit from_stack, alphas) }
+    map_premultiplied(lut, edit from_table, alphas)
+  } else {
+    map_through(stack, edit from_stack)
+    map_colors(lut, edit from_table)
+  }
+
+  (from_stack, from_table)
 }

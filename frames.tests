@@ -1,5 +1,6 @@
 import random
 import ./samples { SmallSize, bump, model_comparisons, model_report, on_the_bump, random_pixels }
+import ./samples { faintly_on_the_bump, negative, premultiplied_frame, squared }
 import ./samples { random_table, rgb, rgb_frame, table_of }
 
 fn identity() -> Table { table_of(2, color => color) }
@@ -52,6 +53,34 @@ test "the worst pixel's color is as it was given, and not clamped" {
   expect worst.from_table == rgb(0.5, 0.0, 0.0)
 }
 
+test "a faint pixel counts for less, and a clear one is off by 0" {
+  numbers = faintly_on_the_bump()
+  compared = compare([bump()], identity(), premultiplied_frame(numbers), 0.0625, true)
+  expect compared.differences == [0.0625, 0.125, 0.0, 0.0625]
+  expect compared.report == FrameReport {
+    pixels: 4,
+    over: 1,
+    worst_position: 1,
+    worst: Comparison {
+      color: rgb(0.25, 0.0, 0.0),
+      from_stack: rgb(0.375, 0.0, 0.0),
+      from_table: rgb(0.25, 0.0, 0.0),
+      difference: 0.125,
+    },
+  }
+}
+
+test "a premultiplied pixel goes through each table of the stack" {
+  numbers: List<F32> = [0.125, 0.25, 0.5, 0.5]
+  compared = compare([negative(), squared()], identity(), premultiplied_frame(numbers), 0.0, false)
+  expect compared.report.worst == Comparison {
+    color: rgb(0.125, 0.25, 0.5),
+    from_stack: rgb(0.3125, 0.125, 0.0),
+    from_table: rgb(0.125, 0.25, 0.5),
+    difference: 0.5,
+  }
+}
+
 test "a report says what applying the tables would" (size: SmallSize, seed: Int, odd: Rgb) {
   var rng = random.new(seed)
   stack = List.filled_by(1 + rng.below(3), _ => random_table(3, edit rng))
@@ -85,6 +114,9 @@ test "bad arguments are refused" {
     0.1,
     false,
   ) fails FrameFault.extra_numbers(1)
+
+  cut_short = premultiplied_frame(numbers[..6])
+  expect compare(stack, lut, cut_short, 0.1, false) fails FrameFault.extra_numbers(2)
 
   for tolerance in [-1e-9, F64.nan()] {
     expect compare(stack, lut, rgb_frame(numbers), tolerance, false) fails :bad_tolerance(_)

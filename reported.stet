@@ -2,10 +2,11 @@
 // reads a pixel as the claims on `apply` do, and shares no counting with frames.stet or
 // footage.stet.
 
-import ./comparing { Comparison, comparison_at, keeps_grays }
+import ./comparing { Comparison, keeps_grays }
 import ./frames { Frame, FrameFault, FrameReport }
+import ./pixels { Layout, alpha_at, applied, pixel }
+import ./rgb { Rgb, difference }
 import ./tables { Table }
-import ./pixels
 
 spec fn width_of(frame: Frame) -> Int {
   if frame.layout is :rgb { 3 } else { 4 }
@@ -25,8 +26,20 @@ pub spec fn has_fault(frame: Frame, fault: FrameFault) -> Bool {
   }
 }
 
+// The color that a pixel has once each table has been applied to it in turn.
+pub spec fn applied_in_turn(stack: [Table], layout: Layout, color: Rgb, alpha: F32) -> Rgb {
+  claim if stack.size > 0 { result.is_finite() }
+
+  last = stack.last() else return color
+  applied(last, layout, applied_in_turn(stack[..stack.size - 1], layout, color, alpha), alpha)
+}
+
 pub spec fn at_pixel(stack: [Table], lut: Table, frame: Frame, position: Int) -> Comparison {
-  comparison_at(stack, lut, pixels.pixel(frame.numbers, position * width_of(frame)))
+  at = position * width_of(frame)
+  (color, alpha) = (pixel(frame.numbers, at), alpha_at(frame.numbers, at))
+  from_stack = applied_in_turn(stack, frame.layout, color, alpha)
+  from_table = applied(lut, frame.layout, color, alpha)
+  Comparison { color, from_stack, from_table, difference: difference(from_stack, from_table) }
 }
 
 // Whether `differences` has that of every pixel, in order.

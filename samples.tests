@@ -43,6 +43,10 @@ pub fn negative() -> Table {
   table_of(2, color => rgb(1.0 - color.r, 1.0 - color.g, 1.0 - color.b))
 }
 
+pub fn squared() -> Table {
+  table_of(3, color => rgb(color.r * color.r, color.g * color.g, color.b * color.b))
+}
+
 pub fn random_table(size: Int, edit rng: random.Rng) -> Table {
   table_of(size, _ => random_color(edit rng))
 }
@@ -96,7 +100,13 @@ pub fn on_the_bump() -> List<F32> {
   [0.0, 0.0, 1.0, 0.25, 0.0, 0.0, 0.5, 0.0, 0.0, 0.5, -3.0, F32.nan()]
 }
 
+// Four premultiplied pixels, on which the identity misses `bump` by 0.0625, 0.125, 0 and 0.0625.
+pub fn faintly_on_the_bump() -> List<F32> {
+  [0.125, 0.0, 0.0, 0.25, 0.25, 0.0, 0.0, 0.5, 0.5, 0.0, 0.0, 0.0, 0.125, 0.0, 0.0, 1.0]
+}
+
 pub fn rgb_frame(numbers: [F32]) -> Frame { Frame { numbers, layout: :rgb } }
+pub fn premultiplied_frame(numbers: [F32]) -> Frame { Frame { numbers, layout: :premultiplied } }
 
 // Returns the numbers of a frame in which many pixels are `odd`, so that their differences tie.
 pub fn random_pixels(count: Int, layout: Layout, odd: Rgb, edit rng: random.Rng) -> List<F32> {
@@ -104,10 +114,15 @@ pub fn random_pixels(count: Int, layout: Layout, odd: Rgb, edit rng: random.Rng)
   for _ in 0..count {
     color = if rng.below(5) == 0 { odd } else { random_color(edit rng) }
     numbers.extend([color.r, color.g, color.b])
-    if layout is :rgba { numbers.push(F32(rng.float())) }
+    if layout is not :rgb { numbers.push(random_alpha(edit rng)) }
   }
 
   numbers
+}
+
+fn random_alpha(edit rng: random.Rng) -> F32 {
+  odd = odd_numbers()
+  if rng.below(5) == 0 { odd[rng.below(odd.size)] } else { F32(rng.float()) }
 }
 
 // Applies the stack and the table to copies of the frame, as a colorist could, and compares them.
@@ -119,7 +134,7 @@ pub fn model_comparisons(stack: [Table], lut: Table, frame: Frame) -> List<Compa
 
   apply(lut, edit single, frame.layout) catch _ { panic("it's cut short") }
 
-  width = if frame.layout is :rgba { 4 } else { 3 }
+  width = if frame.layout is :rgb { 3 } else { 4 }
   List.filled_by(frame.numbers.size / width, i => {
     at = i * width
     Comparison {

@@ -109,7 +109,7 @@ static void pixels_are_mapped_in_place() {
 static void a_layout_that_does_not_exist_is_refused() {
   Table table(3, numbers_of(3, rotated));
   std::vector<float> pixels(12, 7.0f);
-  thrown_by<std::invalid_argument>([&] { table.apply(pixels.data(), pixels.size(), lutbake::Layout(2)); });
+  thrown_by<std::invalid_argument>([&] { table.apply(pixels.data(), pixels.size(), lutbake::Layout(3)); });
   EXPECT(pixels == std::vector<float>(12, 7.0f));
 }
 
@@ -252,7 +252,7 @@ static void a_comparison_that_is_refused_says_why() {
          "the frame ends partway through a pixel");
   EXPECT(refusal([&] { lutbake::compare({table}, table, {pixels, 3}, NAN); }) ==
          "the tolerance has to be 0 or more, not NaN");
-  thrown_by<std::invalid_argument>([&] { lutbake::compare({table}, table, {pixels, 12, Layout(2)}, 0.1); });
+  thrown_by<std::invalid_argument>([&] { lutbake::compare({table}, table, {pixels, 12, Layout(3)}, 0.1); });
 }
 
 static void a_bake_for_footage_reports_on_each_frame_either_way() {
@@ -300,7 +300,7 @@ static void a_bake_for_footage_that_is_refused_says_why() {
          "the allowance has to be 0 to 1000000 pixels per million, not 1000001");
   EXPECT(refusal([&] { bake_for_footage({table}, {2}, 0.1, {good, {pixels, 7}, {nullptr, 0}}, 0); }) ==
          "frame 1 ends partway through a pixel");
-  thrown_by<std::invalid_argument>([&] { bake_for_footage({table}, {2}, 0.1, {good, {pixels, 12, Layout(2)}}, 0); });
+  thrown_by<std::invalid_argument>([&] { bake_for_footage({table}, {2}, 0.1, {good, {pixels, 12, Layout(3)}}, 0); });
 }
 
 static void threads_judge_one_frame_at_the_same_time() {
