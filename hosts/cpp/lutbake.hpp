@@ -25,7 +25,14 @@ using Comparison = lutbake_Comparison;
 using FrameReport = lutbake_FrameReport;
 
 // The channels of each pixel, in order.
-enum class Layout : lutbake_Layout { rgb = lutbake_Layout_rgb, rgba = lutbake_Layout_rgba };
+enum class Layout : lutbake_Layout {
+  rgb = lutbake_Layout_rgb,
+  rgba = lutbake_Layout_rgba,
+
+  // As rgba, but the color has already been multiplied by alpha. It's divided by alpha, mapped and multiplied
+  // again. If alpha is 0 or less it becomes black, so a glow is lost.
+  premultiplied = lutbake_Layout_premultiplied,
+};
 
 // `count` floats of interleaved pixels. They stay the tool's, and a call only reads them.
 struct Frame {

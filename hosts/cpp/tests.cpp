@@ -1,4 +1,5 @@
 // Tests the built library as a C++ program sees it.
+#include <algorithm>
 #include <atomic>
 #include <cfenv>
 #include <cmath>
@@ -104,6 +105,19 @@ static void pixels_are_mapped_in_place() {
   table.apply(pixels.data(), pixels.size(), lutbake::Layout::rgba);
   EXPECT(pixels == std::vector<float>({0.25f, 0.75f, 0.125f, 7.0f, 0.0f, 1.0f, 0.0f, 0.5f}));
   table.apply(nullptr, 0);
+}
+
+static Rgb negative(Rgb color) { return {1 - color.r, 1 - color.g, 1 - color.b}; }
+
+static void premultiplied_pixels_are_mapped_in_place() {
+  Table table(2, numbers_of(2, negative));
+  std::vector<float> pixels = {0.75f, -1, 0.125f, 0.5f, 0.5f, 0.25f, 0, 0, 1.25f, 0.625f, 0, 1.25f};
+  const std::vector<float> given = pixels;
+  EXPECT(refusal([&] { table.apply(pixels.data(), 6, Layout::premultiplied); }) == "the last pixel isn't whole");
+  EXPECT(pixels == given);
+
+  table.apply(pixels.data(), pixels.size(), Layout::premultiplied);
+  EXPECT(pixels == std::vector<float>({0, 0.5f, 0.375f, 0.5f, 0, 0, 0, 0, 0, 0.625f, 1.25f, 1.25f}));
 }
 
 static void a_layout_that_does_not_exist_is_refused() {
@@ -323,6 +337,51 @@ static void threads_judge_one_frame_at_the_same_time() {
 
 static Rgb bumped(Rgb color) { return same(color, {0.5f, 0, 0}) ? Rgb{0.75f, 0, 0} : color; }
 
+static void a_bake_mixes_frames_of_all_three_layouts() {
+  const Table bump(3, numbers_of(3, bumped));
+  const std::vector<float> black(3000);
+  const std::vector<float> title = {0.125f, 0, 0, 0.25f, 0.25f, 0, 0, 0.5f, 0.5f, 0, 0, 0, 0.125f, 0, 0, 1};
+  const std::vector<Frame> frames = {frame_of(black), frame_of(black, Layout::rgba),
+                                     frame_of(title, Layout::premultiplied)};
+  lutbake::FootageBaked baked = bake_for_footage({bump}, {2, 3}, 0.125, frames, 0);
+  EXPECT(baked.table.size() == 2 && baked.reports[2].worst.difference == 0.125);
+
+  auto miss = thrown_by<FootageFallsShort>([&] { bake_for_footage({bump}, {2}, 0.05, frames, 250'000); });
+  EXPECT(miss.short_frame == 2 && miss.reports[2].over == 3 && miss.least_tolerance == 0.0625);
+  EXPECT(refusal([&] { lutbake::compare({bump}, bump, {title.data(), 6, Layout::premultiplied}, 0.1); }) ==
+         "the frame ends partway through a pixel");
+}
+
+static void a_premultiplied_4k_frame_gets_what_the_tool_made_of_it_by_hand() {
+  const std::vector<Table> stack = {Table(33, numbers_of(33, saturated)), Table(17, numbers_of(17, red_squared))};
+  const Table single = lutbake::bake(stack, {17}, INFINITY).table;
+  const std::size_t count = 3840 * 2160;
+  std::vector<float> given;
+  for (std::size_t i = 0; i < count; i++) {
+    float alpha = float(i % 1021) / 1000;
+    given.insert(given.end(), {alpha * (i % 251) / 250, alpha * (i % 241) / 240, alpha * (i % 239) / 238, alpha});
+  }
+
+  auto applied = [](const Table &table, std::vector<float> pixels) {
+    std::vector<float> by_hand = pixels;
+    for (std::size_t i = 0; i < pixels.size(); i++) by_hand[i] /= i % 4 < 3 ? pixels[i | 3] : 1;
+    table.apply(by_hand.data(), by_hand.size(), Layout::rgba);
+    for (std::size_t i = 0; i < pixels.size(); i++) by_hand[i] *= i % 4 < 3 ? pixels[i | 3] : 1;
+    table.apply(pixels.data(), pixels.size(), Layout::premultiplied);
+    EXPECT(pixels == by_hand);
+    return pixels;
+  };
+  const std::vector<float> from_stack = applied(stack[1], applied(stack[0], given));
+  const std::vector<float> from_table = applied(single, given);
+
+  const Frame frame = frame_of(given, Layout::premultiplied);
+  lutbake::Compared compared = lutbake::compare(stack, single, frame, 0, Differences::all);
+  for (std::size_t i = 0; i < count; i++) {
+    auto off = [&](std::size_t k) { return std::abs(double(from_stack[4 * i + k]) - from_table[4 * i + k]); };
+    EXPECT(compared.differences[i] == std::max({off(0), off(1), off(2)}));
+  }
+}
+
 static void one_pixel_too_many_fails_a_4k_frame_even_the_last_of_ten() {
   const Table bump(3, numbers_of(3, bumped));
   const std::size_t count = 3840 * 2160;
@@ -349,10 +408,13 @@ static std::vector<double> results_between(Enter enter, Leave leave) {
   const std::vector<float> numbers = numbers_of(4, faint);
   std::vector<float> results = numbers_of(5, [](Rgb color) { return Rgb{color.r / 3, color.g * 1e-40f, color.b}; });
   results[0] = results[results.size() - 1] = NAN;
+  std::vector<float> title;
+  for (float alpha : {0.0f, 1e-40f, 0.7f, 3.0f, INFINITY}) title.insert(title.end(), {0, alpha / 3, alpha, alpha});
 
   enter();
   Table table(4, numbers);
   table.apply(results.data(), results.size());
+  table.apply(title.data(), title.size(), Layout::premultiplied);
   Rgb one = table.map({0.3f, 0.7f, NAN});
   std::vector<float> baked = lutbake::bake({table}, {6}, INFINITY).table.numbers();
   thrown_by<std::invalid_argument>([&] { lutbake::bake({table}, {6}, NAN); });
@@ -361,6 +423,7 @@ static std::vector<double> results_between(Enter enter, Leave leave) {
   leave();
 
   results.insert(results.end(), {one.r, one.g, one.b});
+  results.insert(results.end(), title.begin(), title.end());
   results.insert(results.end(), baked.begin(), baked.end());
   std::vector<double> all = compared.differences;
   all.insert(all.end(), {miss.least_tolerance, double(miss.reports[0].over)});
@@ -489,6 +552,9 @@ static void no_call_leaks_or_gives_a_wrong_answer_wherever_memory_runs_out() {
   run_out_of_memory_throughout([&] {
     EXPECT(is_the_dents_report(lutbake::compare({table}, flat, frame, 0.25, Differences::all).report, 1));
   });
+  run_out_of_memory_throughout([&] {
+    EXPECT(lutbake::compare({table}, table, frame_of(pixels, Layout::premultiplied), 0).report.over == 0);
+  });
   run_out_of_memory_throughout([&] { refusal([&] { lutbake::compare({table}, flat, {nullptr, 0}, 0.25); }); });
   run_out_of_memory_throughout([&] {
     EXPECT(bake_for_footage({table}, {2, 9}, 0.25, {frame, frame}, 0).table.numbers() == numbers);
@@ -504,6 +570,7 @@ int main() {
   a_table_keeps_its_own_copy_of_the_numbers();
   a_damaged_table_is_refused_with_a_reason();
   pixels_are_mapped_in_place();
+  premultiplied_pixels_are_mapped_in_place();
   a_layout_that_does_not_exist_is_refused();
   a_table_is_still_usable_after_a_move();
   threads_share_a_table_and_a_4k_frame_of_grays_stays_gray();
@@ -518,6 +585,8 @@ int main() {
   a_bake_for_footage_reports_its_worst_gray_either_way();
   a_bake_for_footage_that_is_refused_says_why();
   threads_judge_one_frame_at_the_same_time();
+  a_bake_mixes_frames_of_all_three_layouts();
+  a_premultiplied_4k_frame_gets_what_the_tool_made_of_it_by_hand();
   one_pixel_too_many_fails_a_4k_frame_even_the_last_of_ten();
   the_tools_floating_point_mode_changes_no_result_and_is_kept();
   the_largest_table_is_checked_and_baked();
