@@ -186,7 +186,17 @@ fn map_both_ways(
   if frame.layout is :premultiplied {
     // Each table divides and multiplies for itself, so the rounding is that of applying them.
     alphas = List.filled_by(count, i => frame.numbers[(start + i) * 4 + 3])
-    for step in stack { map_premultiplied(step, edit from_stack, alphas) }
+    for done, step in stack {
+      invariant from_stack.size == count and every i, color in from_stack {
+        identical(
+          color,
+          reported.applied_in_turn(stack[..done], frame.layout, from_table[i], alphas[i]),
+        )
+      }
+
+      map_premultiplied(step, edit from_stack, alphas)
+    }
+
     map_premultiplied(lut, edit from_table, alphas)
   } else {
     map_through(stack, edit from_stack)

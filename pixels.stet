@@ -28,6 +28,12 @@ export fn apply(lut: Table, edit numbers: [F32], layout: Layout) fails PartialPi
     is_applied(lut, old numbers, numbers, layout, width, numbers.size / width)
   }
 
+  claim if succeeds and layout is :premultiplied {
+    every i in 0..numbers.size / 4 {
+      is_unharmed(lut, pixel(old numbers, i * 4), (old numbers)[i * 4 + 3], pixel(numbers, i * 4))
+    }
+  }
+
   match layout {
     :rgb => apply_interleaved<3>(lut, edit numbers, layout)
     :rgba | :premultiplied => apply_interleaved<4>(lut, edit numbers, layout)
@@ -49,6 +55,14 @@ spec fn is_applied(
     identical(pixel(after, i * width), if i < done { wanted } else { was })
       and (width == 3 or identical(after[i * width + 3], before[i * width + 3]))
   }
+}
+
+// What has to hold of a premultiplied pixel's new color, however it's worked out.
+spec fn is_unharmed(lut: Table, was: Rgb, alpha: F32, now: Rgb) -> Bool {
+  now.is_finite()
+    and (if alpha == 1.0 { identical(now, map_color(lut, was)) } else { true })
+    and (if alpha <= 0.0 { identical(now, Rgb { r: 0.0, g: 0.0, b: 0.0 }) } else { true })
+    and (if was.is_gray() and lut.has_neutral_grays() { now.is_gray() } else { true })
 }
 
 // The color that a table gives a pixel. Only a premultiplied pixel's alpha plays a part.

@@ -6,6 +6,7 @@ import ./comparing { Comparison, keeps_grays }
 import ./frames { Frame, FrameFault, FrameReport }
 import ./pixels { Layout, alpha_at, applied, pixel }
 import ./rgb { Rgb, difference }
+import ./stacks { through }
 import ./tables { Table }
 
 spec fn width_of(frame: Frame) -> Int {
@@ -29,6 +30,7 @@ pub spec fn has_fault(frame: Frame, fault: FrameFault) -> Bool {
 // The color that a pixel has once each table has been applied to it in turn.
 pub spec fn applied_in_turn(stack: [Table], layout: Layout, color: Rgb, alpha: F32) -> Rgb {
   claim if stack.size > 0 { result.is_finite() }
+  claim if layout is not :premultiplied { identical(result, through(stack, color)) }
 
   last = stack.last() else return color
   applied(last, layout, applied_in_turn(stack[..stack.size - 1], layout, color, alpha), alpha)

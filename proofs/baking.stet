@@ -14,6 +14,10 @@ pub proof fn matches_at_own_size(stack: [Table], tolerance: F64) {
   require stack.size == 1, tolerance >= 0.0
 
   claim every color: Rgb {
+    identical(map_color(flatten(stack, stack[0].size), color), map_color(stack[0], color))
+  }
+
+  claim every color: Rgb {
     comparison_at(stack, flatten(stack, stack[0].size), color).difference <= tolerance
   }
 
@@ -32,14 +36,17 @@ pub proof fn matches_at_own_size(stack: [Table], tolerance: F64) {
     prove identical(stacks.through(stack[1..], lut.at(red, green, blue)), lut.at(red, green, blue))
   }
 
-  prove every color: Rgb { comparison_at(stack, flat, color).difference <= tolerance } by {
+  prove every color: Rgb { identical(map_color(flat, color), map_color(lut, color)) } by {
     maps_alike(lut, flat, color)
+  }
+
+  prove every color: Rgb { comparison_at(stack, flat, color).difference <= tolerance } by {
     prove identical(stacks.through(stack, color), map_color(lut, color))
     differs_by_nothing(map_color(lut, color))
   }
 }
 
-proof fn differs_by_nothing(color: Rgb) {
+pub proof fn differs_by_nothing(color: Rgb) {
   require color.is_finite()
 
   claim rgb.difference(color, color) == 0.0

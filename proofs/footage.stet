@@ -26,7 +26,26 @@ proof fn fits_own_size(stack: [Table], footage: [Frame], tolerance: F64, allowan
   baking.matches_at_own_size(stack, tolerance)
   lut = flatten(stack, stack[0].size)
   prove every frame in footage { pixels_over(stack, lut, frame, tolerance) == 0 } by {
+    matches_on_frame(stack, lut, frame, tolerance)
     counts_none(stack, lut, frame, tolerance)
+  }
+}
+
+// A table that maps every color as a lone one does also matches it on a frame of any layout.
+proof fn matches_on_frame(stack: [Table], lut: Table, frame: Frame, tolerance: F64) {
+  require stack.size == 1, tolerance >= 0.0
+  require every color: rgb.Rgb {
+    identical(interpolation.map_color(lut, color), interpolation.map_color(stack[0], color))
+  }
+
+  claim has_none_over(stack, lut, frame, tolerance)
+
+  prove every i in 0..pixels_in(frame) {
+    reported.at_pixel(stack, lut, frame, i).difference <= tolerance
+  } by {
+    found = reported.at_pixel(stack, lut, frame, i)
+    prove identical(found.from_stack, found.from_table)
+    baking.differs_by_nothing(found.from_stack)
   }
 }
 
