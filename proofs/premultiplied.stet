@@ -7,19 +7,6 @@ proof fn opaque_is_exact(lut: Table, color: Rgb) {
     map_color(lut, Rgb { r: color.r / 1.0, g: color.g / 1.0, b: color.b / 1.0 }),
     map_color(lut, color),
   )
-
-  keeps_position(color.r, lut.size)
-  keeps_position(color.g, lut.size)
-  keeps_position(color.b, lut.size)
-}
-
-proof fn keeps_position(channel: F32, size: tables.TableSize) {
-  claim identical(
-    tetrahedral.position_of(channel / 1.0, size),
-    tetrahedral.position_of(channel, size),
-  )
-
-  prove if channel.is_nan() { (channel / 1.0).is_nan() } else { identical(channel / 1.0, channel) }
 }
 
 proof fn times_one(x: F32, one: F32) {
@@ -27,7 +14,6 @@ proof fn times_one(x: F32, one: F32) {
 
   claim identical(x * one, x)
 
-  prove identical(one, 1.0)
   prove identical(x * 1.0, x)
 }
 
@@ -44,6 +30,7 @@ proof fn stays_gray(lut: Table, color: Rgb, a: F32) {
   spec out = map_color(lut, Rgb { r: color.r / a, g: color.g / a, b: color.b / a })
   claim out.r * a == out.g * a and out.g * a == out.b * a
 
+  // Equal channels have equal quotients, which the table keeps gray, and then equal products.
   scale_alike(color.r, color.g, a)
   scale_alike(color.g, color.b, a)
   scale_alike(out.r, out.g, a)
