@@ -24,7 +24,7 @@ int main() {
     lutbake::Baked baked = lutbake::bake({half, negative}, {17, 33, 65}, 1.0 / 1023);
 
     float pixels[] = {0.5, 0.5, 0.5, 1, 0, 0};
-    baked.table.apply(pixels, 6);  // For pixels with alpha, add lutbake::Layout::rgba.
+    baked.table.apply(pixels, 6);  // For pixels with alpha, add lutbake::Layout::rgba or ::premultiplied.
     std::printf("size %d, gray %g\n", int(baked.table.size()), pixels[0]);  // size 17, gray 0.75
   } catch (const lutbake::DamagedTable &refusal) {
     std::puts(refusal.what());
@@ -50,6 +50,20 @@ int main() {
   - 262,144 colors scattered through the cube, which are the same for every bake.
 
 On one core of a cloud machine, a 4K frame takes about 0.1 s, and so does baking three tables to size 65. Three tables of size 256 with every size allowed take 1.4 GB, and about a minute if each size is plainly too small. They take ten minutes if the sizes fail only on one stray entry, since each is then checked almost to the end. A bake can't be interrupted, so allow only the sizes that you can use.
+
+## Premultiplied pixels
+A pixel is in one of three layouts. `rgb` has no alpha, and `rgba` has one that plays no part. `premultiplied` is red, green, blue and alpha, with the color already multiplied by alpha, as titles, overlays and renders come.
+
+```cpp
+table.apply(title.data(), title.size(), lutbake::Layout::premultiplied);
+```
+
+That divides each color by its alpha, maps it like any other, and multiplies the result by the alpha. Each quotient and product is a float. The alpha itself is never changed. It typically takes 10 to 20% longer than `rgba`, and so do comparing and baking for such frames.
+
+- **A pixel whose alpha is 0 or less is clear,** and becomes (0, 0, 0) through any table. So a look that lifts black doesn't fog the picture underneath.
+- **A glow is lost.** It has color but an alpha of 0, so it's clear too.
+- **An alpha over 1** is used as it is.
+- **A color never becomes NaN or infinite.** A NaN alpha counts as 0, and an infinite one as the largest float of its sign. A product that would overflow stops at the largest float of its sign.
 
 ## Where a bake's check stops
 **The tolerance holds only on the checked colors. Nothing limits how far off another color can be,** and the worst color that a bake reports is just the worst of those.
@@ -78,7 +92,8 @@ try {
 
 **A table that's baked for footage is vouched for only on those frames and the 4,096 grays.** Any other color can be off by any amount, even in the next frame of the same shot. **A pixel that's over may be off by any amount too,** since the allowance only limits how many there are. So look at each report's worst pixel.
 
-- **Frames** may differ in length and layout. They're never changed, and alpha plays no part. Out-of-range values and NaN are treated as by `apply`. Frames and pixels count from 0.
+- **Frames** may differ in length and layout. They're never changed. Out-of-range values and NaN are treated as by `apply`. Frames and pixels count from 0.
+- **Alpha** plays a part only in a premultiplied frame. There the stack and the table both give premultiplied colors, and the difference is between those, so a faint pixel counts for less. A clear pixel is off by 0, and still counts among the frame's pixels. The stack's color is what you'd get by applying its tables one after another.
 - **A pixel is over** if its difference is more than the tolerance.
 - **A report** has the number of pixels, how many are over, and the worst: its position, its color as given, what the stack and the table make of it, and the difference. Of equally bad pixels, the first is worst.
 - **A size is good enough** if, in each frame by itself, the pixels over times a million are at most the allowance times the frame's pixels. Every gray has to be within the tolerance too, whatever the allowance.
@@ -103,13 +118,15 @@ These hold for every size of table, and for any numbers.
 - A mapped color is exactly what the formula for tetrahedral interpolation in [tetrahedral.stet](tetrahedral.stet) gives, clamping included. That formula adds in doubles, and rounds to a float. The color is never NaN or infinite.
 - An identity table moves no color of the cube by more than 0.000001.
 - A gray stays exactly gray through a table whose own grays are neutral. A table that's baked from such tables has neutral grays too.
-- Each pixel of a buffer gets exactly what that color would get by itself, and its alpha is left alone. A buffer is refused exactly when it ends partway through a pixel, and is then unchanged.
+- Each `rgb` or `rgba` pixel of a buffer gets exactly what that color would get by itself. Each premultiplied one gets exactly what the formula in [premultiplied.stet](premultiplied.stet) gives.
+- A premultiplied pixel whose alpha is 1 gets exactly the color that it would get without alpha, and one whose alpha is 0 or less comes out black. Whatever its alpha, its color is never NaN or infinite, and a gray stays gray through a table whose own grays are neutral.
+- In any layout, alpha is left alone. A buffer is refused exactly when it ends partway through a pixel, and is then unchanged.
 - The checked colors are all of those that are listed above, and no others. [checked.stet](checked.stet) defines them, as floats.
 - A table from `bake` has an allowed size, holds the stack's color at each grid point, and is within the tolerance on every checked color. A table that was baked at any smaller allowed size wouldn't be. That says nothing of a smaller table whose entries were fitted some other way.
 - Given sensible arguments, either bake fails only if no allowed size is good enough. Otherwise it's refused, and names an argument that's wrong.
 - A lone table whose own size is allowed is always baked by either call, to that size or a smaller one, even at a tolerance of 0.
 - The color that `bake` reports, either way, is the worst of those checked, and what it says the stack and the table make of that color is right.
-- A frame's report, and each pixel's difference, is exactly what applying the stack and the table to that frame gives. [reported.stet](reported.stet) defines them. Comparing is refused exactly when the stack, the tolerance or the frame is wrong, and names one that is.
+- A frame's report, and each pixel's difference, is exactly what applying the stack and the table to that frame gives, in any layout. [reported.stet](reported.stet) defines them. Comparing is refused exactly when the stack, the tolerance or the frame is wrong, and names one that is.
 - A table that's baked for footage has an allowed size, and holds the same colors as `bake`'s at that size. It keeps every frame within the allowance and every checked gray within the tolerance, and the table of no smaller allowed size would. With an allowance of 0, no pixel is over.
 - The reports and the worst gray of a bake for footage are right, whether it succeeds or misses. A miss names the first frame that falls short, or else the grays do fall short. A refusal that names a frame names the first bad one.
 - After such a miss, the largest allowed size is good enough at the least tolerance and at any larger one, and at nothing less.
@@ -125,7 +142,7 @@ The proofs are about the Stet code, and don't cover time or memory. They assume 
 - That the tool's rounding mode changes no result, and on x86-64 nor does flushing to zero or trapping. There the tool is also seen to get its mode back.
 - The C++ header and the built library: that arguments and results cross unchanged, that threads can share tables and frames, and that a lack of memory throws `std::bad_alloc`. Nothing leaks in those tests, even when memory runs out partway through a call. test/hosts.sh runs those tests and the demo.
 
-The interpolation is also compared with a second, plain model, at sizes 2 to 7, 17, 32, 33, 64 and 65. Comparing and baking for footage are tested against a model that applies the tables to copies of the frames.
+The interpolation is also compared with a second, plain model, at sizes 2 to 7, 17, 32, 33, 64 and 65. Premultiplied pixels are compared with dividing and multiplying by hand, on a 4K frame too. Comparing and baking for footage are tested against a model that applies the tables to copies of the frames.
 
 ## What's checked at run time
-A `Layout` that's neither `rgb` nor `rgba` is refused as the call enters the library, and throws `std::invalid_argument`.
+A `Layout` that's none of the three is refused as the call enters the library, and throws `std::invalid_argument`.
