@@ -5,10 +5,10 @@ part proofs/footage
 import ./baking { BakeFailure, check_stack_and_tolerance, largest_of }
 import ./comparing { Comparison, is_worst_gray, worst_of_grays }
 import ./frames { Frame, FrameFault, FrameReport, scan }
-import ./interpolation
-import ./rgb
+import ./interpolation { map_color }
 import ./reported { are_reports, has_fault, has_none_over, is_report, is_sound, pixels_in }
 import ./reported { pixels_over, suits, suits_frame }
+import ./rgb { Rgb }
 import ./stacks { flatten, has_neutral_grays, is_flattened }
 import ./tables { Table, TableSize }
 

@@ -34,9 +34,7 @@ proof fn fits_own_size(stack: [Table], footage: [Frame], tolerance: F64, allowan
 // A table that maps every color as a lone one does also matches it on a frame of any layout.
 proof fn matches_on_frame(stack: [Table], lut: Table, frame: Frame, tolerance: F64) {
   require stack.size == 1, tolerance >= 0.0
-  require every color: rgb.Rgb {
-    identical(interpolation.map_color(lut, color), interpolation.map_color(stack[0], color))
-  }
+  require every color: Rgb { identical(map_color(lut, color), map_color(stack[0], color)) }
 
   claim has_none_over(stack, lut, frame, tolerance)
 
