@@ -113,23 +113,33 @@ Ten 4K frames are 1.0 GB of the tool's memory, or 1.3 GB with alpha, and the lib
 A size that's too small is dropped at the first frame that falls short, so it usually costs little, but each can cost up to the 2.5 s. Trying size 256 takes 470 MB. With three tables of that size, and every size up to 255 failing on the footage's very last pixel, a miss took just over two minutes.
 
 ## What's proved
-These hold for every size of table, and for any numbers.
+These hold for every size of table, and for any numbers. A table's own grays are *neutral* if red, green and blue are exactly equal at each grid point from black to white.
+
+**Checking and applying a table**
 - A table is refused exactly when it's damaged, and there's no way to apply one that was refused. The reason is its first fault, with the right counts or position. A sound table keeps the numbers that it was given.
-- A mapped color is exactly what the formula for tetrahedral interpolation in [tetrahedral.stet](tetrahedral.stet) gives, clamping included. That formula adds in doubles, and rounds to a float. The color is never NaN or infinite.
-- An identity table moves no color of the cube by more than 0.000001.
-- A gray stays exactly gray through a table whose own grays are neutral. A table that's baked from such tables has neutral grays too.
+- A mapped color is exactly what the formula for tetrahedral interpolation in [tetrahedral.stet](tetrahedral.stet) gives, clamping included. That formula adds in doubles, and rounds to a float.
 - Each `rgb` or `rgba` pixel of a buffer gets exactly what that color would get by itself. Each premultiplied one gets exactly what the formula in [premultiplied.stet](premultiplied.stet) gives.
-- A premultiplied pixel whose alpha is 1 gets exactly the color that it would get without alpha, and one whose alpha is 0 or less comes out black. Whatever its alpha, its color is never NaN or infinite, and a gray stays gray through a table whose own grays are neutral.
-- In any layout, alpha is left alone. A buffer is refused exactly when it ends partway through a pixel, and is then unchanged.
-- The checked colors are all of those that are listed above, and no others. [checked.stet](checked.stet) defines them, as floats.
-- A table from `bake` has an allowed size, holds the stack's color at each grid point, and is within the tolerance on every checked color. A table that was baked at any smaller allowed size wouldn't be. That says nothing of a smaller table whose entries were fitted some other way.
-- Given sensible arguments, either bake fails only if no allowed size is good enough. Otherwise it's refused, and names an argument that's wrong.
-- A lone table whose own size is allowed is always baked by either call, to that size or a smaller one, even at a tolerance of 0.
-- The color that `bake` reports, either way, is the worst of those checked, and what it says the stack and the table make of that color is right.
-- A frame's report, and each pixel's difference, is exactly what applying the stack and the table to that frame gives, in any layout. [reported.stet](reported.stet) defines them. Comparing is refused exactly when the stack, the tolerance or the frame is wrong, and names one that is.
-- A table that's baked for footage has an allowed size, and holds the same colors as `bake`'s at that size. It keeps every frame within the allowance and every checked gray within the tolerance, and the table of no smaller allowed size would. With an allowance of 0, no pixel is over.
-- The reports and the worst gray of a bake for footage are right, whether it succeeds or misses. A miss names the first frame that falls short, or else the grays do fall short. A refusal that names a frame names the first bad one.
-- After such a miss, the largest allowed size is good enough at the least tolerance and at any larger one, and at nothing less.
+- In any layout, a color never comes out NaN or infinite, and alpha is left alone.
+- In any layout, a gray stays exactly gray through a table whose own grays are neutral. A table that's baked from such tables has neutral grays too.
+- A premultiplied pixel whose alpha is 1 gets exactly the color that it would get without alpha. One whose alpha is 0 or less comes out black.
+- An identity table moves no color of the cube by more than 0.000001.
+- A buffer is refused exactly when it ends partway through a pixel, and is then unchanged.
+
+**Comparing**
+- A frame's report, and each pixel's difference, is exactly what you'd find by applying the stack and the table to that frame, in any layout. [reported.stet](reported.stet) defines them.
+- Comparing is refused exactly when the stack, the tolerance or the frame is wrong, and the refusal names one that is.
+
+**Baking**
+- If its arguments are valid, either bake gives a table exactly when an allowed size is good enough. The table has the smallest such size, and holds the stack's color at each grid point. A smaller table whose entries were fitted some other way might still do.
+- For `bake`, good enough means within the tolerance on every color that's listed under "The checked colors". No other color counts. [checked.stet](checked.stet) defines them, as floats.
+- For footage, good enough means that every frame is within the allowance, and every checked gray within the tolerance. With an allowance of 0, no pixel is over.
+- A lone table is always good enough at its own size, in either bake, even at a tolerance of 0.
+- Whether it succeeds or misses, `bake` reports the worst of the checked colors, and is right about what the stack and the table make of it.
+- Whether it succeeds or misses, a bake for footage gives the right reports and worst gray. A miss names the first frame that falls short. If it names none, the grays fall short.
+- After a bake for footage misses, the largest allowed size is good enough at the least tolerance and at any larger one, and at nothing less. A smaller size may do at less.
+- If an argument is invalid, neither bake gives a table. A refusal names an argument that really is wrong, and if that's a frame, it's the first bad one. For footage, an invalid argument is always refused. That `bake` always refuses one, and never reports a miss instead, is only tested.
+
+**Every call**
 - No numbers make the library panic. Checking a table, applying one, comparing and baking always end.
 
 The proofs are about the Stet code, and don't cover time or memory. They assume that the tool passes valid pointers, and that the generated C puts the processor in its default floating-point mode for each call.
