@@ -24,3 +24,30 @@ README.md or NOTES.md allows each of these, but each could hurt a user. The wors
 8. **Should entries be fitted?** As README.md says, x * x within 0.125 takes size 3, where a fitted table of size 2 would do.
 
 One small thing: a `Layout` that's none of the three is refused with the text "Where at the boundary", which doesn't say that the layout is what's wrong.
+
+## 2027-01-06, a second review, at eca9f36
+**No bug was found.** This one looked where the first didn't.
+
+### What was tried
+All of it went through lutbake.hpp, on a release. A *code* below is 1/1023.
+- A random table of every size from 2 to 256, on colors at, beside and between its grid points. All were within 3e-8 of a separate model and within their corners' range, and grays stayed gray. A damaged entry was named rightly at each size.
+- The code for the oldest processors, reached by calling before the library picks its vector code. On 3,000 random stacks with odd floats, it gave the same bits as the vector code.
+- The two old layouts, against a release from before the ticket (2f86731). On a 4K frame the answers were the same bits, and the times were within the machine's noise.
+- Buffers of 1 to 530 pixels in each layout, at each float offset and up against unreadable pages, and read-only frames. Nothing outside a buffer was changed, and NaN alphas kept their bits.
+- 48 random tables, each enlarged and put in a stack. Both bakes found the original size, and baking the answer again changed nothing.
+- The least tolerance on 4K frames whose differences rise, fall, peak, repeat or tie, which was right and took under a second each time. In 100,000 other misses, the number in the message read back exactly, and the bake succeeded at it.
+- Sizes and allowances that overflow 32 bits, empty null buffers, a count of -1, and tolerances of -0 and just under it.
+- Threads replacing and freeing each other's tables, built as C++20 with the thread, address and undefined-behavior sanitizers, with link-time optimization, and statically. Two plugins that each hold the library were loaded and unloaded 30 times. 100,000 tables gave their memory back.
+
+### For the owner to decide
+README.md or NOTES.md allows each of these, but each could hurt a user. The worst come first.
+1. **Should the layout have to be given?** It defaults to `rgb`, and the count of a 3840 by 2160 frame with alpha divides by 3, so leaving it out isn't refused. `apply` then maps the alphas as colors: the ticket's Negative made all 8,294,400 opaque pixels clear. `Frame` has the same default.
+2. **Should a report count the pixels that were clamped or NaN?** A broken frame gets a perfect report. The demo's log stack misses on its shot with the sign, at 2 codes and an allowance of 0. With that shot left as 0 to 1023, or all NaN, it gives size 65, with nothing over and a worst difference of 0.
+3. **Should a bake for footage also tell of the worst color outside it?** The demo's log stack, baked at 11 codes for the shot without the sign, gives size 33, and that shot's worst pixel is 3.2 codes off. When the sign appears, it's up to 211 off.
+4. **Should a bake over every size be quicker, or be able to be stopped?** Take the demo's `film` as one 256-point table, with 0.01 added to red at grid point (201, 211, 241), and a tolerance of 1 code. Sizes 2 to 256 took 291 s to give size 256, where sizes 17, 33, 65, 129 and 256 took 7 s. The log stack at 0.1 code, with every size and one pixel of footage, took 69 s to say that the grays fall short.
+5. **Should README.md warn that the tolerance is loose in the shadows if a stack ends in linear light?** A 65-point table of x^2.4, with sizes 17, 33 and 65, bakes to size 17 at 2 codes. A gray of 1/64 then comes out seven times as bright: 0.000322 for 0.000046.
+6. **Should README.md say that ordinary stacks can go a little over the tolerance too?** Its example is a stray entry. But the demo's first, smooth stack bakes to size 33 at 0.46 codes, and the 8-bit color (19, 83, 11) is then 0.467 off. In 49 bakes that were compared on every 8-bit color, the most by which one passed the reported worst was 12%, for a gamut matrix and then a gamma.
+
+One small thing: a table that's baked for footage holds on to about 72 bytes for each frame, until it's freed.
+
+The footage ticket (a804107) has already settled the first review's questions 1 and 8, and question 3 as far as `bake` goes. Each stays as it is.
