@@ -94,8 +94,9 @@ try {
 
 - **Frames** may differ in length and layout. They're never changed. Out-of-range values and NaN are treated as by `apply`. Frames and pixels count from 0.
 - **Alpha** plays a part only in a premultiplied frame. There the stack and the table both give premultiplied colors, and the difference is between those, so a faint pixel counts for less. A clear pixel is off by 0, and still counts among the frame's pixels. The stack's color is what you'd get by applying its tables one after another.
+- **A pixel is visible** unless it's premultiplied and clear. In `rgb` and `rgba`, every pixel is visible, whatever its alpha.
 - **A pixel is over** if its difference is more than the tolerance.
-- **A report** has the number of pixels, how many are over, and the worst: its position, its color as given, what the stack and the table make of it, and the difference. Of equally bad pixels, the first is worst.
+- **A report** has the number of pixels, how many are visible, how many are over, and the worst: its position, its color as given, what the stack and the table make of it, and the difference. Of equally bad pixels, the first is worst. The number of pixels, the positions and the list of differences include the clear ones.
 - **A size is good enough** if, in each frame by itself, the pixels over times a million are at most the allowance times the frame's pixels. Every gray has to be within the tolerance too, whatever the allowance.
 - **The answer** is the table that `bake` would make at the smallest such size, with a report for each frame and the worst gray.
 - **A miss** has no table. It has the largest allowed size's reports and worst gray, and the least tolerance at which that size would do with the same allowance. Its message gives that tolerance exactly, and names the first frame that falls short, or else the grays. A bake at that tolerance may find that a smaller size does too.

@@ -5,7 +5,7 @@ import ./pixels { Layout }
 import ./rgb as measuring { Rgb }
 import ./samples { bump, gray, model_comparisons, model_report, on_the_bump, random_color }
 import ./samples { faintly_on_the_bump, premultiplied_frame, random_pixels, rgb_frame, squared }
-import ./samples { table_of }
+import ./samples { model_visible, table_of }
 
 fn black(pixels: Size) -> List<F32> { List.filled(3 * pixels, F32(0)) }
 
@@ -135,18 +135,23 @@ test "of equally bad grays, the darkest is worst" {
 }
 
 // What applying the tables shows of one size, on each frame and on the grays.
-data Trial { lut: Table, frames: List<List<Comparison>>, grays: List<Comparison> }
+data Trial { lut: Table, frames: List<TriedFrame>, grays: List<Comparison> }
+data TriedFrame { pixels: List<Comparison>, visible: Int }
 
 fn trial_of(stack: [Table], size: TableSize, footage: [Frame]) -> Trial {
   lut = flatten(stack, size)
   ramp = List.filled_by(3 * 4096, i => F32(i / 3) / 4095.0)
-  frames = footage.map(frame => model_comparisons(stack, lut, frame))
+  frames = footage.map(frame => {
+    TriedFrame { pixels: model_comparisons(stack, lut, frame), visible: model_visible(frame) }
+  })
+
   Trial { lut, frames, grays: model_comparisons(stack, lut, rgb_frame(ramp)) }
 }
 
 fn Trial.short_frame(self, tolerance: F64, allowance: Int) -> Int? {
-  @frames.find_where(all => {
-    all.count(each => each.difference > tolerance) * 1_000_000 > allowance * all.size
+  @frames.find_where(frame => {
+    over = frame.pixels.count(each => each.difference > tolerance)
+    over * 1_000_000 > allowance * frame.pixels.size
   })
 }
 
@@ -156,8 +161,8 @@ fn Trial.passes(self, tolerance: F64, allowance: Int) -> Bool {
 
 // The reports are compared as text, since a color may hold a NaN.
 fn Trial.shows(self, tolerance: F64, reports: [FrameReport], worst_gray: Comparison) -> Bool {
-  "{reports}" == "{@frames.map(all => model_report(all, tolerance))}"
-    and worst_gray == model_report(@grays, tolerance).worst
+  "{reports}" == "{@frames.map(frame => model_report(frame.pixels, frame.visible, tolerance))}"
+    and worst_gray == model_report(@grays, @grays.size, tolerance).worst
 }
 
 test "it agrees with a model that applies every size to every pixel" (seed: Int, odd: Rgb) {

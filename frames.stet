@@ -8,7 +8,7 @@ import ./comparing { Comparison }
 import ./interpolation { map_colors }
 import ./pixels { Layout }
 import ./reported { are_differences, at_pixel, has_fault, is_report, is_sound, pixels_in }
-import ./reported { pixels_over }
+import ./reported { is_visible, pixels_over, visible_in }
 import ./rgb { Rgb, difference }
 import ./stacks { map_through }
 import ./tables { Table }
@@ -19,8 +19,15 @@ pub data Frame { numbers: [F32], layout: Layout }
 // Why a frame was refused. It has extra numbers if it ends partway through a pixel.
 pub type FrameFault = empty | extra_numbers(Int)
 
-// How many pixels a frame has, how many are over the tolerance, and the first that differs most.
-pub data FrameReport { pixels: Int, over: Int, worst_position: Int, worst: Comparison }
+// How many pixels a frame has, how many are visible, how many are over the tolerance, and the first
+// that differs most. Every pixel is visible but a clear, premultiplied one.
+pub data FrameReport {
+  pixels: Int,
+  visible: Int,
+  over: Int,
+  worst_position: Int,
+  worst: Comparison,
+}
 
 // A report, and each pixel's difference in order. That list is empty unless it was asked for.
 pub data Compared { report: FrameReport, differences: List<F64> }
@@ -88,6 +95,23 @@ inline fn Frame.color(self, position: Size) -> Rgb {
   Rgb { r: @numbers[at], g: @numbers[at + 1], b: @numbers[at + 2] }
 }
 
+// Returns how many of the pixels from `start` up to `end` aren't clear.
+fn Frame.visible_between(self, start: Size, end: Size) -> Size {
+  proved require start <= end <= @pixel_count()
+
+  claim result == visible_before(self, end) - visible_before(self, start)
+
+  if @layout is not :premultiplied { return end - start }
+  var visible: Size = 0
+  for position in start..end {
+    invariant visible == visible_before(self, position) - visible_before(self, start)
+
+    if @numbers[position * 4 + 3] > 0.0 { visible += 1 }
+  }
+
+  visible
+}
+
 // This many pixels are compared at a time, so that they stay in the processor's nearest cache.
 const batch_size = 256
 
@@ -114,10 +138,11 @@ pub fn scan(
   var differences = List<F64>()
   if with_differences { differences.reserve(total) }
 
-  var done: Size = 0, over: Size = 0, worst_position: Size = 0, most = 0.0
+  var done: Size = 0, visible: Size = 0, over: Size = 0, worst_position: Size = 0, most = 0.0
   while done < total and over <= give_up_over {
-    // The count, the worst pixel and the differences are right for the pixels that are done.
+    // The counts, the worst pixel and the differences are right for the pixels that are done.
     invariant done <= total and over == over_before(stack, lut, frame, tolerance, done)
+    invariant visible == visible_before(frame, done)
     invariant is_worst_before(stack, lut, frame, done, worst_position, most)
     invariant differences.size == if with_differences { done } else { 0 }
     invariant every i, found in differences {
@@ -134,12 +159,14 @@ pub fn scan(
     }
 
     if with_differences { differences.extend(batch) }
+    visible += frame.visible_between(done, done + batch.size)
     done += batch.size
   }
 
   proof over_only_grows(stack, lut, frame, tolerance, done)
   worst = compare_pixel(stack, lut, frame, worst_position)
-  Compared { report: FrameReport { pixels: total, over, worst_position, worst }, differences }
+  report = FrameReport { pixels: total, visible, over, worst_position, worst }
+  Compared { report, differences }
 }
 
 fn batch_differences(stack: [Table], lut: Table, frame: Frame, start: Size) -> List<F64> {

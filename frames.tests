@@ -1,7 +1,7 @@
 import random
 import ./samples { SmallSize, bump, model_comparisons, model_report, on_the_bump, random_pixels }
 import ./samples { faintly_on_the_bump, negative, premultiplied_frame, squared }
-import ./samples { random_table, rgb, rgb_frame, table_of }
+import ./samples { model_visible, random_table, rgb, rgb_frame, table_of }
 
 fn identity() -> Table { table_of(2, color => color) }
 
@@ -31,6 +31,7 @@ test "a frame's report has its counts, and the first of its worst pixels" {
     expect compared.differences == [0.0, 0.125, 0.25, 0.25]
     expect compared.report == FrameReport {
       pixels: 4,
+      visible: 4,
       over: 2,
       worst_position: 2,
       worst: Comparison {
@@ -59,6 +60,7 @@ test "a faint pixel counts for less, and a clear one is off by 0" {
   expect compared.differences == [0.0625, 0.125, 0.0, 0.0625]
   expect compared.report == FrameReport {
     pixels: 4,
+    visible: 3,
     over: 1,
     worst_position: 1,
     worst: Comparison {
@@ -68,6 +70,15 @@ test "a faint pixel counts for less, and a clear one is off by 0" {
       difference: 0.125,
     },
   }
+}
+
+test "a premultiplied pixel is visible if its alpha is over 0, however slightly or far" {
+  var numbers = List<F32>()
+  for alpha in [0.0, -1.0, F32.nan()] { numbers.extend([0.5, 0.0, 0.0, alpha]) }
+  for alpha in [1e-40, F32.infinity()] { numbers.extend([0.0, 0.0, 0.0, alpha]) }
+  compared = compare([bump()], identity(), premultiplied_frame(numbers), 0.125, true)
+  expect (compared.report.pixels, compared.report.visible, compared.report.over) == (5, 2, 0)
+  expect compared.differences == [0.0, 0.0, 0.0, 0.0, 0.0]
 }
 
 test "a premultiplied pixel goes through each table of the stack" {
@@ -97,7 +108,7 @@ test "a report says what applying the tables would" (size: SmallSize, seed: Int,
       expect compared.differences == all.map(each => each.difference)
 
       // They're compared as text, since a color may hold a NaN.
-      expect "{compared.report}" == "{model_report(all, tolerance)}"
+      expect "{compared.report}" == "{model_report(all, model_visible(frame), tolerance)}"
     }
   }
 }

@@ -5,6 +5,7 @@
 import ./comparing { Comparison, keeps_grays }
 import ./frames { Frame, FrameFault, FrameReport }
 import ./pixels { Layout, alpha_at, applied, pixel }
+import ./premultiplied { is_clear }
 import ./rgb { Rgb, difference }
 import ./stacks { through }
 import ./tables { Table }
@@ -14,6 +15,15 @@ spec fn width_of(frame: Frame) -> Int {
 }
 
 pub spec fn pixels_in(frame: Frame) -> Int { frame.numbers.size / width_of(frame) }
+
+// Only a premultiplied pixel can be clear.
+pub spec fn is_visible(frame: Frame, position: Int) -> Bool {
+  frame.layout is not :premultiplied or not is_clear(alpha_at(frame.numbers, position * 4))
+}
+
+pub spec fn visible_in(frame: Frame) -> Int {
+  range_list(0, pixels_in(frame)).count(i => is_visible(frame, i))
+}
 
 pub spec fn is_sound(frame: Frame) -> Bool {
   frame.numbers.size > 0 and frame.numbers.size % width_of(frame) == 0
@@ -68,6 +78,7 @@ pub spec fn is_report(
   report: FrameReport,
 ) -> Bool {
   report.pixels == pixels_in(frame)
+    and report.visible == visible_in(frame)
     and report.over == pixels_over(stack, lut, frame, tolerance)
     and 0 <= report.worst_position < report.pixels
     and identical(report.worst, at_pixel(stack, lut, frame, report.worst_position))

@@ -148,9 +148,20 @@ pub fn model_comparisons(stack: [Table], lut: Table, frame: Frame) -> List<Compa
 
 fn color_at(numbers: [F32], at: Int) -> Rgb { rgb(numbers[at], numbers[at + 1], numbers[at + 2]) }
 
-pub fn model_report(all: [Comparison], tolerance: F64) -> FrameReport {
+pub fn model_visible(frame: Frame) -> Int {
+  match frame.layout {
+    :rgb => frame.numbers.size / 3
+    :rgba => frame.numbers.size / 4
+    :premultiplied => {
+      alphas = frame.numbers.chunks(4).map(pixel => pixel[3])
+      alphas.size - alphas.count(alpha => alpha <= 0.0 or alpha.is_nan())
+    }
+  }
+}
+
+pub fn model_report(all: [Comparison], visible: Int, tolerance: F64) -> FrameReport {
   most = all.map(each => each.difference).sorted()[all.size - 1]
   worst_position = all.find_where(each => each.difference == most) else panic("it's in the list")
   over = all.count(each => each.difference > tolerance)
-  FrameReport { pixels: all.size, over, worst_position, worst: all[worst_position] }
+  FrameReport { pixels: all.size, visible, over, worst_position, worst: all[worst_position] }
 }

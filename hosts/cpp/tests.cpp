@@ -239,7 +239,8 @@ static std::vector<float> dent_pixels() {
 }
 
 static bool is_the_dents_report(const lutbake::FrameReport &report, std::int64_t over) {
-  return report.pixels == 5 && report.over == over && report.worst_position == 3 && is_the_dent(report.worst);
+  return report.pixels == 5 && report.visible == 5 && report.over == over && report.worst_position == 3 &&
+         is_the_dent(report.worst);
 }
 
 static void a_frame_is_compared_and_left_unchanged() {
@@ -345,6 +346,7 @@ static void a_bake_mixes_frames_of_all_three_layouts() {
                                      frame_of(title, Layout::premultiplied)};
   lutbake::FootageBaked baked = bake_for_footage({bump}, {2, 3}, 0.125, frames, 0);
   EXPECT(baked.table.size() == 2 && baked.reports[2].worst.difference == 0.125);
+  EXPECT(baked.reports[0].visible == 1000 && baked.reports[1].visible == 750 && baked.reports[2].visible == 3);
 
   auto miss = thrown_by<FootageFallsShort>([&] { bake_for_footage({bump}, {2}, 0.05, frames, 250'000); });
   EXPECT(miss.short_frame == 2 && miss.reports[2].over == 3 && miss.least_tolerance == 0.0625);
