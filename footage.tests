@@ -95,16 +95,28 @@ test "faint pixels can do with a smaller table" {
   expect bake_for_footage([bump()], [2, 3], 0.125, [straight], 0).lut.side() == 3
 }
 
-test "a clear pixel counts toward the allowance, in footage of mixed layouts" {
+test "a clear pixel earns no allowance, in footage of mixed layouts" {
   (good, bad) = (black(1000), faintly_on_the_bump())
   footage = [rgb_frame(good), premultiplied_frame(bad)]
-  expect FootageFailure.falls_short(miss_of([bump()], [2], 0.05, footage, 0)).message()
+  (allowance, least) =
+    each((0, 0.125), (250_000, 0.125), (333_333, 0.125), (333_334, 0.0625), (750_000, 0.0625))
+  miss = miss_of([bump()], [2], 0.05, footage, allowance)
+  expect miss.least_tolerance == least
+  expect FootageFailure.falls_short(miss).message()
     == "no allowed size is good enough: at size 2, frame 1 falls short, "
-      + "and the least tolerance that would do is 0.125"
-  expect miss_of([bump()], [2], 0.05, footage, 250_000).least_tolerance == 0.0625
+      + "and the least tolerance that would do is {least}"
 
-  baked = bake_for_footage([bump()], [2], 0.05, footage, 750_000)
-  expect (baked.lut.side(), baked.reports[1].over, baked.reports[1].pixels) == (2, 3, 4)
+  baked = bake_for_footage([bump()], [2], 0.05, footage, 1_000_000)
+  report = baked.reports[1]
+  expect (baked.lut.side(), report.pixels, report.visible, report.over) == (2, 4, 3, 3)
+}
+
+test "a wholly clear frame isn't refused, and is within any allowance" {
+  numbers: List<F32> = [0.5, 0.0, 0.0, 0.0, 0.5, 0.0, 0.0, -1.0, 0.5, 0.0, 0.0, F32.nan()]
+  footage = [premultiplied_frame(numbers)]
+  baked = bake_for_footage([bump()], [2, 3], 0.125, footage, each(0, 1_000_000))
+  report = baked.reports[0]
+  expect (baked.lut.side(), report.pixels, report.visible, report.over) == (2, 3, 0, 0)
 }
 
 test "the tolerance in a miss's message reads back exactly" (miss: FootageMiss) {

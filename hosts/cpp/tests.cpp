@@ -349,7 +349,7 @@ static void a_bake_mixes_frames_of_all_three_layouts() {
   EXPECT(baked.reports[0].visible == 1000 && baked.reports[1].visible == 750 && baked.reports[2].visible == 3);
 
   auto miss = thrown_by<FootageFallsShort>([&] { bake_for_footage({bump}, {2}, 0.05, frames, 250'000); });
-  EXPECT(miss.short_frame == 2 && miss.reports[2].over == 3 && miss.least_tolerance == 0.0625);
+  EXPECT(miss.short_frame == 2 && miss.reports[2].over == 3 && miss.least_tolerance == 0.125);
   EXPECT(refusal([&] { lutbake::compare({bump}, bump, {title.data(), 6, Layout::premultiplied}, 0.1); }) ==
          "the frame ends partway through a pixel");
 }
@@ -401,6 +401,28 @@ static void one_pixel_too_many_fails_a_4k_frame_even_the_last_of_ten() {
   auto miss = thrown_by<FootageFallsShort>([&] { bake_for_footage({bump}, {2}, 0.125, frames, 1000); });
   EXPECT(miss.short_frame == 9 && miss.least_tolerance == 0.25);
   EXPECT(miss.reports.size() == 10 && miss.reports[8].over == 8294 && miss.reports[9].over == 8295);
+}
+
+static void a_small_logo_in_a_clear_4k_frame_is_checked() {
+  const Table bump(3, numbers_of(3, bumped));
+  const std::int64_t count = 3840 * 2160;
+
+  // The logo has 8,000 pixels. A 2-point table misses the red ones by 0.25, and the rest are black.
+  auto bake_logo = [&](std::size_t red, Layout layout) {
+    std::vector<float> pixels(4 * count);
+    for (std::size_t i = 0; i < 8000; i++) pixels[4 * 1000 * i + 3] = 1;
+    for (std::size_t i = 0; i < red; i++) pixels[4 * 1000 * i] = 0.5f;
+    return bake_for_footage({bump}, {2, 3}, 0.125, {frame_of(pixels, layout)}, 1000);
+  };
+  auto gives = [&](const lutbake::FootageBaked &baked, int size, std::int64_t visible, std::int64_t over) {
+    const lutbake::FrameReport &report = baked.reports.at(0);
+    return baked.table.size() == size && report.pixels == count && report.visible == visible && report.over == over;
+  };
+
+  EXPECT(gives(bake_logo(8000, Layout::premultiplied), 3, 8000, 0));
+  EXPECT(gives(bake_logo(8000, Layout::rgba), 2, count, 8000));
+  EXPECT(gives(bake_logo(8, Layout::premultiplied), 2, 8000, 8));
+  EXPECT(gives(bake_logo(9, Layout::premultiplied), 3, 8000, 0));
 }
 
 // Returns what each call makes of subnormals, NaNs and numbers that need rounding, between `enter` and `leave`.
@@ -590,6 +612,7 @@ int main() {
   a_bake_mixes_frames_of_all_three_layouts();
   a_premultiplied_4k_frame_gets_what_the_tool_made_of_it_by_hand();
   one_pixel_too_many_fails_a_4k_frame_even_the_last_of_ten();
+  a_small_logo_in_a_clear_4k_frame_is_checked();
   the_tools_floating_point_mode_changes_no_result_and_is_kept();
   the_largest_table_is_checked_and_baked();
   running_out_of_memory_throws_and_harms_no_table();
