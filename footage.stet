@@ -87,6 +87,10 @@ export fn bake_for_footage(
   }
 
   claim if succeeds {
+    is_enough(stack, result.lut.size, footage, tolerance, allowance)
+  }
+
+  claim if succeeds {
     every size in sizes {
       if size < result.lut.size { not is_enough(stack, size, footage, tolerance, allowance) }
     }
@@ -181,7 +185,7 @@ export fn bake_for_footage(
   fail FootageFailure.falls_short(miss)
 }
 
-spec fn is_enough(
+pub spec fn is_enough(
   stack: [Table],
   size: Int,
   footage: [Frame],

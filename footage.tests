@@ -163,7 +163,7 @@ fn trial_of(stack: [Table], size: TableSize, footage: [Frame]) -> Trial {
 fn Trial.short_frame(self, tolerance: F64, allowance: Int) -> Int? {
   @frames.find_where(frame => {
     over = frame.pixels.count(each => each.difference > tolerance)
-    over * 1_000_000 > allowance * frame.pixels.size
+    over * 1_000_000 > allowance * frame.visible
   })
 }
 
@@ -193,7 +193,8 @@ test "it agrees with a model that applies every size to every pixel" (seed: Int,
   footage = List.filled_by(layouts.size, i => Frame { numbers: buffers[i], layout: layouts[i] })
   trials = [trial_of(stack, 2, footage), trial_of(stack, 5, footage), trial_of(stack, 6, footage)]
 
-  for allowance in [0, rng.below(1_000_000), 1_000_000] {
+  // One allowance is small, since a large one is seldom used up.
+  for allowance in [0, rng.below(100_000), rng.below(1_000_000), 1_000_000] {
     tolerance = rng.float() * 0.6
     if trials.first_where(trial => trial.passes(tolerance, allowance)) is some(wanted) {
       baked = bake_for_footage(stack, [5, 6, 2], tolerance, footage, allowance)

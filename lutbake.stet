@@ -7,6 +7,7 @@ must not panic
 import ./baking
 import ./footage
 import ./frames
+import ./padding
 import ./pixels
 import ./tables
 

@@ -110,7 +110,7 @@ pub spec fn suits_frame(
   tolerance: F64,
   allowance: Int,
 ) -> Bool {
-  pixels_over(stack, lut, frame, tolerance) * 1_000_000 <= allowance * pixels_in(frame)
+  pixels_over(stack, lut, frame, tolerance) * 1_000_000 <= allowance * visible_in(frame)
 }
 
 // Whether each frame by itself is within the allowance, and every checked gray within the

@@ -1,0 +1,96 @@
+// The claim that clear pixels never change how a bake for footage ends. No export calls this.
+
+part proofs/padding
+
+import ./footage { FootageFailure, bake_for_footage, is_enough }
+import ./frames { Frame }
+import ./pixels { Layout, alpha_at, applied, pixel }
+import ./premultiplied { is_clear }
+import ./reported { applied_in_turn, at_pixel, is_sound, is_visible, pixels_in, suits, suits_frame }
+import ./rgb { Rgb, difference }
+import ./tables { Table }
+
+// Clear pixels may be added anywhere, to any of the frames. This doesn't depend on how the
+// allowance is worked out.
+pub proof fn padding_changes_nothing(
+  stack: [Table],
+  sizes: [Int],
+  tolerance: F64,
+  bare: [Frame],
+  padded: [Frame],
+  allowance: Int,
+) {
+  require are_alike(bare, padded)
+
+  claim outcome(stack, sizes, tolerance, bare, allowance)
+    == outcome(stack, sizes, tolerance, padded, allowance)
+
+  enough_for_both(stack, bare, padded, allowance)
+  was = outcome(stack, sizes, tolerance, bare, allowance)
+  now = outcome(stack, sizes, tolerance, padded, allowance)
+  prove (was is :refused) == (now is :refused)
+  prove (was is :baked(_)) == (now is :baked(_))
+
+  // Each bake's answer would do for the other's footage, and each is the least that does.
+  if was is :baked(a) and now is :baked(b) {
+    prove sizes.has(a) and sizes.has(b)
+    prove is_enough(stack, a, bare, tolerance, allowance)
+    prove is_enough(stack, b, padded, tolerance, allowance)
+    prove is_enough(stack, b, bare, tolerance, allowance)
+    prove is_enough(stack, a, padded, tolerance, allowance)
+    prove a == b
+  }
+
+  if was is :missed(a) and now is :missed(b) {
+    prove a.size == b.size
+    prove is_enough(stack, a.size, bare, a.least_tolerance, allowance)
+    prove is_enough(stack, b.size, padded, b.least_tolerance, allowance)
+    prove is_enough(stack, b.size, padded, a.least_tolerance, allowance)
+    prove is_enough(stack, a.size, bare, b.least_tolerance, allowance)
+    prove a.least_tolerance == b.least_tolerance
+  }
+}
+
+// Whether the frames are sound, and each pair differs in nothing but its clear pixels.
+spec fn are_alike(bare: [Frame], padded: [Frame]) -> Bool {
+  bare.size == padded.size and every i in 0..bare.size {
+    is_sound(bare[i]) and is_sound(padded[i]) and looks_same(bare[i], padded[i])
+  }
+}
+
+spec fn looks_same(a: Frame, b: Frame) -> Bool {
+  if a.layout is :premultiplied and b.layout is :premultiplied {
+    identical(visible_pixels(a, pixels_in(a)), visible_pixels(b, pixels_in(b)))
+  } else {
+    identical(a, b)
+  }
+}
+
+data Pixel { color: Rgb, alpha: F32 }
+
+// The visible pixels of a premultiplied frame that come before `end`, in order.
+spec fn visible_pixels(frame: Frame, end: Int) -> [Pixel] {
+  if end <= 0 { return [] }
+  earlier = visible_pixels(frame, end - 1)
+  if not is_visible(frame, end - 1) { return earlier }
+  at = (end - 1) * 4
+  earlier + [Pixel { color: pixel(frame.numbers, at), alpha: alpha_at(frame.numbers, at) }]
+}
+
+data Shortfall { size: Int, least_tolerance: F64 }
+type Outcome = baked(Int) | missed(Shortfall) | refused
+
+fn outcome(
+  stack: [Table],
+  sizes: [Int],
+  tolerance: F64,
+  shots: [Frame],
+  allowance: Int,
+) -> Outcome {
+  baked = bake_for_footage(stack, sizes, tolerance, shots, allowance) catch failure {
+    FootageFailure(:falls_short(miss)) = failure else return :refused
+    return :missed(Shortfall { size: miss.size, least_tolerance: miss.least_tolerance })
+  }
+
+  :baked(baked.lut.size)
+}
