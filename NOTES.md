@@ -11,11 +11,12 @@
 5. No smaller allowed size would have been good enough. A lone table is always good enough at its own size.
 6. If no allowed size is good enough, I get no table. I'm told so, and shown the color that's worst.
 7. No numbers that I pass in crash the grading tool.
-8. A table baked for footage keeps every frame within my allowance and every checked gray within my tolerance, and no smaller allowed size would.
+8. A table baked for footage keeps every frame within my allowance and every checked gray within my tolerance, and no smaller allowed size would. Only visible pixels earn an allowance.
 9. A report says exactly what I'd find by applying the stack and the table to that frame myself.
 10. After a bake for footage misses, the largest allowed size is good enough at the least tolerance I was told, and at nothing less.
 11. A premultiplied pixel whose alpha is 1 gets exactly the color that it would get without alpha.
 12. A clear premultiplied pixel, whose alpha is 0 or less, comes out black through any table. No pixel's alpha is ever changed.
+13. Padding a sound frame with clear pixels never changes whether a bake succeeds, its size, or a miss's least tolerance.
 
 ## Other rules
 - The allowed sizes may be in any order, and may repeat. One that's outside 2 to 256 refuses the whole bake.

@@ -80,7 +80,7 @@ With a log camera, `bake` can fail at any useful tolerance, over saturated color
 ```cpp
 std::vector<lutbake::Frame> frames = {{wide.data(), wide.size()}, {close.data(), close.size(), lutbake::Layout::rgba}};
 try {
-  // Up to 1,000 pixels per million of each frame may be more than two 10-bit code values off.
+  // Up to 1,000 per million of each frame's visible pixels may be more than two 10-bit code values off.
   lutbake::FootageBaked baked = lutbake::bake_for_footage(stack, {17, 33, 65}, 2.0 / 1023, frames, 1000);
 
   // Any table can be compared on any frame. `differences` has one number for each pixel, to paint with.
@@ -93,11 +93,11 @@ try {
 **A table that's baked for footage is vouched for only on those frames and the 4,096 grays.** Any other color can be off by any amount, even in the next frame of the same shot. **A pixel that's over may be off by any amount too,** since the allowance only limits how many there are. So look at each report's worst pixel.
 
 - **Frames** may differ in length and layout. They're never changed. Out-of-range values and NaN are treated as by `apply`. Frames and pixels count from 0.
-- **Alpha** plays a part only in a premultiplied frame. There the stack and the table both give premultiplied colors, and the difference is between those, so a faint pixel counts for less. A clear pixel is off by 0, and still counts among the frame's pixels. The stack's color is what you'd get by applying its tables one after another.
+- **Alpha** plays a part only in a premultiplied frame. There the stack and the table both give premultiplied colors, and the difference is between those, so a faint pixel counts for less. A clear pixel is off by 0. The stack's color is what you'd get by applying its tables one after another.
 - **A pixel is visible** unless it's premultiplied and clear. In `rgb` and `rgba`, every pixel is visible, whatever its alpha.
 - **A pixel is over** if its difference is more than the tolerance.
 - **A report** has the number of pixels, how many are visible, how many are over, and the worst: its position, its color as given, what the stack and the table make of it, and the difference. Of equally bad pixels, the first is worst. The number of pixels, the positions and the list of differences include the clear ones.
-- **A size is good enough** if, in each frame by itself, the pixels over times a million are at most the allowance times the frame's pixels. Every gray has to be within the tolerance too, whatever the allowance.
+- **A size is good enough** if, in each frame by itself, the pixels over times a million are at most the allowance times the frame's visible pixels. So clear pixels earn no allowance, and a wholly clear frame is within any. Every gray has to be within the tolerance too, whatever the allowance.
 - **The answer** is the table that `bake` would make at the smallest such size, with a report for each frame and the worst gray.
 - **A miss** has no table. It has the largest allowed size's reports and worst gray, and the least tolerance at which that size would do with the same allowance. Its message gives that tolerance exactly, and names the first frame that falls short, or else the grays. A bake at that tolerance may find that a smaller size does too.
 - **A refusal** throws `std::invalid_argument`, with the reason. NOTES.md lists what's refused.
@@ -133,7 +133,8 @@ These hold for every size of table, and for any numbers. A table's own grays are
 **Baking**
 - If its arguments are valid, either bake gives a table exactly when an allowed size is good enough. The table has the smallest such size, and holds the stack's color at each grid point. A smaller table whose entries were fitted some other way might still do.
 - For `bake`, good enough means within the tolerance on every color that's listed under "The checked colors". No other color counts. [checked.stet](checked.stet) defines them, as floats.
-- For footage, good enough means that every frame is within the allowance, and every checked gray within the tolerance. With an allowance of 0, no pixel is over.
+- For footage, good enough means that every frame is within the allowance, and every checked gray within the tolerance. Only visible pixels earn an allowance. With an allowance of 0, no pixel is over.
+- Adding clear pixels anywhere in sound frames never changes whether a bake succeeds, its size, or a miss's least tolerance. [padding.stet](padding.stet) states that.
 - A lone table is always good enough at its own size, in either bake, even at a tolerance of 0.
 - Whether it succeeds or misses, `bake` reports the worst of the checked colors, and is right about what the stack and the table make of it.
 - Whether it succeeds or misses, a bake for footage gives the right reports and worst gray. A miss names the first frame that falls short. If it names none, the grays fall short.

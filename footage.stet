@@ -7,14 +7,14 @@ import ./comparing { Comparison, is_worst_gray, worst_of_grays }
 import ./frames { Frame, FrameFault, FrameReport, scan }
 import ./interpolation { map_color }
 import ./reported { are_reports, has_fault, has_none_over, is_report, is_sound, pixels_in }
-import ./reported { pixels_over, suits, suits_frame }
+import ./reported { pixels_over, suits, suits_frame, visible_in }
 import ./rgb { Rgb }
 import ./stacks { flatten, has_neutral_grays, is_flattened }
 import ./tables { Table, TableSize }
 
 const million = 1_000_000
 
-// How many pixels in each million may be over the tolerance.
+// How many visible pixels in each million may be over the tolerance.
 type Allowance = Int where 0 <= it <= million
 
 // A table that's good enough, with a report for each frame and the gray on which it does worst.
@@ -60,8 +60,8 @@ export fn FootageFailure.message(self) -> Text {
 }
 
 // Returns the smallest table, of the allowed `sizes`, that keeps every checked gray within
-// `tolerance` of the stack, and has at most `allowance` pixels per million over it in each frame.
-// No other colors are checked.
+// `tolerance` of the stack, and has at most `allowance` per million of each frame's visible pixels
+// over it. No other colors are checked.
 export fn bake_for_footage(
   stack: [Table],
   sizes: [Int],
@@ -155,6 +155,9 @@ export fn bake_for_footage(
   per_million = Allowance.of(allowance) else fail FootageFailure.bad_allowance(allowance)
   if first_bad_frame(footage) is some(bad) { fail FootageFailure.bad_frame(bad) }
 
+  // These are counted just once, since a size that falls short often reads little of a frame.
+  visible = footage.map(frame => frame.visible_count())
+
   // As in `bake`, a larger table can be worse, so the sizes are tried in order.
   var suspect: Size = 0
   for size in tables.min_size..largest {
@@ -164,7 +167,7 @@ export fn bake_for_footage(
     }
 
     if not sizes.has(size) { continue }
-    found = try_size(stack, size, footage, tolerance, per_million, edit suspect)
+    found = try_size(stack, size, footage, visible, tolerance, per_million, edit suspect)
     if found is some(baked) { return baked }
   }
 
@@ -172,7 +175,7 @@ export fn bake_for_footage(
   lut = flatten(stack, largest)
   worst_gray = worst_of_grays(stack, lut)
   reports = report_on_each(stack, lut, footage, tolerance)
-  short_frame = reports.find_where(report => report.over > most_over(report.pixels, per_million))
+  short_frame = reports.find_where(report => report.over > most_over(report.visible, per_million))
   proof judge_by_reports(stack, lut, footage, tolerance, per_million, reports)
   if short_frame is none and worst_gray.difference <= tolerance {
     // This names the size that's good enough, which spares the prover a long search.
@@ -232,10 +235,10 @@ fn first_bad_frame(footage: [Frame]) -> BadFrame? {
 }
 
 // Returns how many of a frame's pixels may be over.
-fn most_over(pixels: Size, allowance: Allowance) -> Size {
-  claim result * 1_000_000 <= allowance * pixels < (result + 1) * 1_000_000
+fn most_over(visible: Size, allowance: Allowance) -> Size {
+  claim result * 1_000_000 <= allowance * visible < (result + 1) * 1_000_000
 
-  Size(i128(pixels) * allowance / million)
+  Size(i128(visible) * allowance / million)
 }
 
 // Returns the table of this size if it's good enough, and gives up as soon as it can't be.
@@ -244,12 +247,15 @@ fn try_size(
   stack: [Table],
   size: TableSize,
   footage: [Frame],
+  visible: [Size],
   tolerance: F64,
   allowance: Allowance,
   edit suspect: Size,
 ) -> FootageBaked? {
   proved require stack.size > 0, every frame in footage { is_sound(frame) }
   proved require tolerance >= 0.0, suspect < footage.size
+  proved require visible.size == footage.size
+  proved require every i, frame in footage { visible[i] == visible_in(frame) }
 
   claim suspect < footage.size
   claim (result is not none) == is_enough(stack, size, footage, tolerance, allowance)
@@ -263,7 +269,8 @@ fn try_size(
   worst_gray = worst_of_grays(stack, lut)
   if worst_gray.difference > tolerance { return none }
 
-  suspects_report = try try_frame(stack, lut, footage[suspect], tolerance, allowance)
+  suspects_report =
+    try try_frame(stack, lut, footage[suspect], visible[suspect], tolerance, allowance)
   var reports = List.filled(footage.size, suspects_report)
   for i, frame in footage {
     invariant every j in 0..footage.size {
@@ -274,7 +281,7 @@ fn try_size(
     }
 
     if i == suspect { continue }
-    reports[i] = try_frame(stack, lut, frame, tolerance, allowance) else {
+    reports[i] = try_frame(stack, lut, frame, visible[i], tolerance, allowance) else {
       suspect = i
       return none
     }
@@ -288,15 +295,16 @@ fn try_frame(
   stack: [Table],
   lut: Table,
   frame: Frame,
+  visible: Size,
   tolerance: F64,
   allowance: Allowance,
 ) -> FrameReport? {
-  proved require stack.size > 0, is_sound(frame)
+  proved require stack.size > 0, is_sound(frame), visible == visible_in(frame)
 
   claim (result is not none) == suits_frame(stack, lut, frame, tolerance, allowance)
   claim if result is some(report) { is_report(stack, lut, frame, tolerance, report) }
 
-  allowed = most_over(frame.pixel_count(), allowance)
+  allowed = most_over(visible, allowance)
   report = scan(stack, lut, frame, tolerance, give_up_over: allowed).report
   if report.over <= allowed { report } else { none }
 }
@@ -345,7 +353,7 @@ fn least_tolerance(
     }
 
     // A frame that's good enough stays so at a larger tolerance, so only the others are read again.
-    if reports[i].over > most_over(frame.pixel_count(), allowance) {
+    if reports[i].over > most_over(reports[i].visible, allowance) {
       least = least_for_frame(stack, lut, frame, allowance, from: least)
     }
   }
@@ -371,8 +379,9 @@ fn least_for_frame(
   }
 
   pixels = frame.pixel_count()
-  all = scan(stack, lut, frame, from, give_up_over: pixels, with_differences: true).differences
-  least_limit(all, most_over(pixels, allowance), from)
+  all = scan(stack, lut, frame, from, give_up_over: pixels, with_differences: true)
+  allowed = most_over(all.report.visible, allowance)
+  least_limit(all.differences, allowed, from)
 }
 
 // Returns the least limit, of `from` or more, that no more than `allowed` differences are over.

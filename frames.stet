@@ -95,6 +95,12 @@ inline fn Frame.color(self, position: Size) -> Rgb {
   Rgb { r: @numbers[at], g: @numbers[at + 1], b: @numbers[at + 2] }
 }
 
+pub fn Frame.visible_count(self) -> Size {
+  claim result == visible_in(self)
+
+  @visible_between(0, @pixel_count())
+}
+
 // Returns how many of the pixels from `start` up to `end` aren't clear.
 fn Frame.visible_between(self, start: Size, end: Size) -> Size {
   proved require start <= end <= @pixel_count()

@@ -14,7 +14,7 @@ proof fn judge_by_reports(
 
   claim every i, report in reports {
     suits_frame(stack, lut, footage[i], tolerance, allowance)
-      == (report.over <= most_over(report.pixels, allowance))
+      == (report.over <= most_over(report.visible, allowance))
   }
 }
 

@@ -248,7 +248,7 @@ struct FootageBaked {
 };
 
 // Returns the smallest table, of the allowed `sizes`, that keeps every checked gray within `tolerance` of the
-// stack, and has at most `allowance` pixels per million over it in each frame.
+// stack, and has at most `allowance` per million of each frame's visible pixels over it.
 // No other colors are checked, and a pixel that's over may be off by any amount.
 // Throws FootageFallsShort, or std::invalid_argument if an argument makes no sense.
 inline FootageBaked bake_for_footage(const std::vector<Table> &stack, const std::vector<std::int64_t> &sizes,
