@@ -11,6 +11,25 @@ build() {
     dist/c/lutbake_rt.o dist/c/lutbake_try.o dist/c/liblutbake.a -pthread -o "dist/$1"
 }
 
+compiles() {
+  c++ -std=c++17 -fsyntax-only -Ihosts/cpp -isystem dist/c -x c++ - <<END
+#include "lutbake.hpp"
+void caller(const lutbake::Table &table, float *pixels) { $1; }
+END
+}
+
+# Takes a statement in two halves, which has to compile just if there's a layout between them.
+needs_layout() {
+  compiles "$1, lutbake::Layout::rgba$2"
+  if compiles "$1$2" 2>/dev/null; then
+    echo "hosts.sh: failed: this compiles with no layout: $1$2" >&2
+    exit 1
+  fi
+}
+
+needs_layout 'table.apply(pixels, 12' ')'
+needs_layout 'lutbake::Frame frame = {pixels, 12' '}'
+
 build tests
 dist/tests
 
