@@ -7,6 +7,7 @@
 #include <cstdlib>
 #include <cstring>
 #include <thread>
+#include <type_traits>
 #ifdef __x86_64__
 #include <xmmintrin.h>
 #endif
@@ -119,6 +120,29 @@ static void premultiplied_pixels_are_mapped_in_place() {
   table.apply(pixels.data(), pixels.size(), Layout::premultiplied);
   EXPECT(pixels == std::vector<float>({0, 0.5f, 0.375f, 0.5f, 0, 0, 0, 0, 0, 0.625f, 1.25f, 1.25f}));
 }
+
+// Whether `Made{parts...}` compiles.
+template <class Made, class... Parts>
+constexpr auto can_make(int) -> decltype(Made{std::declval<Parts>()...}, true) {
+  return true;
+}
+
+template <class...>
+constexpr bool can_make(...) {
+  return false;
+}
+
+constexpr auto applying = [](const Table &table, auto... given) -> decltype(table.apply(given...)) {};
+
+// Pixels reach the library only by `apply` or in a Frame. Neither may guess at a part that's left out.
+template <class... Parts>
+constexpr bool are_enough = std::is_invocable_v<decltype(applying), Table, Parts...> ||
+                            can_make<Frame, Parts...>(0) || std::is_constructible_v<Frame, Parts...>;
+
+static_assert(are_enough<float *, std::size_t, Layout>);
+static_assert(!are_enough<float *, std::size_t>);
+static_assert(!are_enough<float *>);
+static_assert(!are_enough<>);
 
 static void a_layout_that_does_not_exist_is_refused() {
   Table table(3, numbers_of(3, rotated));
