@@ -24,7 +24,7 @@ int main() {
     lutbake::Baked baked = lutbake::bake({half, negative}, {17, 33, 65}, 1.0 / 1023);
 
     float pixels[] = {0.5, 0.5, 0.5, 1, 0, 0};
-    baked.table.apply(pixels, 6);  // For pixels with alpha, add lutbake::Layout::rgba or ::premultiplied.
+    baked.table.apply(pixels, 6, lutbake::Layout::rgb);  // Pixels with alpha are ::rgba or ::premultiplied.
     std::printf("size %d, gray %g\n", int(baked.table.size()), pixels[0]);  // size 17, gray 0.75
   } catch (const lutbake::DamagedTable &refusal) {
     std::puts(refusal.what());
@@ -52,7 +52,7 @@ int main() {
 On one core of a cloud machine, a 4K frame takes about 0.1 s, and so does baking three tables to size 65. Three tables of size 256 with every size allowed take 1.4 GB, and about a minute if each size is plainly too small. They take ten minutes if the sizes fail only on one stray entry, since each is then checked almost to the end. A bake can't be interrupted, so allow only the sizes that you can use.
 
 ## Premultiplied pixels
-A pixel is in one of three layouts. `rgb` has no alpha, and `rgba` has one that plays no part. `premultiplied` is red, green, blue and alpha, with the color already multiplied by alpha, as titles, overlays and renders come.
+A pixel is in one of three layouts. `rgb` has no alpha, and `rgba` has one that plays no part. `premultiplied` is red, green, blue and alpha, with the color already multiplied by alpha, as titles, overlays and renders come. The layout always has to be given, for a buffer and for a frame. A caller that leaves it out doesn't compile.
 
 ```cpp
 table.apply(title.data(), title.size(), lutbake::Layout::premultiplied);
@@ -78,7 +78,8 @@ If certain colors matter, such as those of a shot, `compare` the table with the 
 With a log camera, `bake` can fail at any useful tolerance, over saturated colors that no shot has. These two calls look at your own frames instead.
 
 ```cpp
-std::vector<lutbake::Frame> frames = {{wide.data(), wide.size()}, {close.data(), close.size(), lutbake::Layout::rgba}};
+std::vector<lutbake::Frame> frames = {{wide.data(), wide.size(), lutbake::Layout::rgb},
+                                      {close.data(), close.size(), lutbake::Layout::rgba}};
 try {
   // Up to 1,000 per million of each frame's visible pixels may be more than two 10-bit code values off.
   lutbake::FootageBaked baked = lutbake::bake_for_footage(stack, {17, 33, 65}, 2.0 / 1023, frames, 1000);

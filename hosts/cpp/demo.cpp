@@ -84,7 +84,10 @@ static void bake_for_two_shots() {
       {33, numbers_of(33, screen)},
   };
   const std::vector<float> street = shot(false), sign = shot(true);
-  const std::vector<lutbake::Frame> frames = {{street.data(), street.size()}, {sign.data(), sign.size()}};
+  const std::vector<lutbake::Frame> frames = {
+      {street.data(), street.size(), lutbake::Layout::rgb},
+      {sign.data(), sign.size(), lutbake::Layout::rgb},
+  };
   const double tolerance = 2.0 / 1023;
 
   std::printf("\nWith a log camera, within 2 of 1023:\n");
@@ -125,7 +128,7 @@ int main() {
     try {
       lutbake::Baked baked = lutbake::bake(stack, {9, 17, 33, 65}, codes / 1023);
       float pixel[] = {0.4f, 0.4f, 0.4f};
-      baked.table.apply(pixel, 3);
+      baked.table.apply(pixel, 3, lutbake::Layout::rgb);
       std::printf("size %d, at most %.2f off. A gray of 0.4 becomes (%.4f, %.4f, %.4f).\n", int(baked.table.size()),
                   baked.worst.difference * 1023, pixel[0], pixel[1], pixel[2]);
     } catch (const lutbake::NoSizeIsEnough &miss) {

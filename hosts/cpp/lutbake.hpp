@@ -36,9 +36,13 @@ enum class Layout : lutbake_Layout {
 
 // `count` floats of interleaved pixels. They stay the tool's, and a call only reads them.
 struct Frame {
+  // Without a constructor, a layout that's left out would silently be rgb.
+  constexpr Frame(const float *its_pixels, std::size_t its_count, Layout its_layout)
+      : pixels(its_pixels), count(its_count), layout(its_layout) {}
+
   const float *pixels;
   std::size_t count;
-  Layout layout = Layout::rgb;
+  Layout layout;
 };
 
 namespace detail {
@@ -155,7 +159,7 @@ class Table {
 
   // Maps `count` floats of interleaved pixels in place, and leaves any alpha alone. Throws
   // std::invalid_argument, with nothing changed, if the last pixel isn't whole.
-  void apply(float *pixels, std::size_t count, Layout layout = Layout::rgb) const {
+  void apply(float *pixels, std::size_t count, Layout layout) const {
     lutbake_NothingOrPartialPixel ended;
     detail::require_returned(lutbake_try_apply(nullptr, handle(), {pixels, count}, lutbake_Layout(layout), &ended));
     if (ended.kind == lutbake_NothingOrPartialPixel_failed) throw std::invalid_argument("the last pixel isn't whole");

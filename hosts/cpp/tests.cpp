@@ -100,12 +100,12 @@ static void pixels_are_mapped_in_place() {
   EXPECT(one.r == 0.25f && one.g == 1.0f && one.b == 0.125f);
 
   std::vector<float> pixels = {0.125f, 0.25f, 0.75f, 7.0f, NAN, -1.0f, INFINITY, 0.5f};
-  thrown_by<std::invalid_argument>([&] { table.apply(pixels.data(), pixels.size()); });
+  thrown_by<std::invalid_argument>([&] { table.apply(pixels.data(), pixels.size(), Layout::rgb); });
   EXPECT(pixels[0] == 0.125f);
 
   table.apply(pixels.data(), pixels.size(), lutbake::Layout::rgba);
   EXPECT(pixels == std::vector<float>({0.25f, 0.75f, 0.125f, 7.0f, 0.0f, 1.0f, 0.0f, 0.5f}));
-  table.apply(nullptr, 0);
+  table.apply(nullptr, 0, Layout::rgb);
 }
 
 static Rgb negative(Rgb color) { return {1 - color.r, 1 - color.g, 1 - color.b}; }
@@ -172,7 +172,7 @@ static void threads_share_a_table_and_a_4k_frame_of_grays_stays_gray() {
 
   std::vector<std::thread> threads;
   for (std::size_t k = 0; k < 4; k++) {
-    threads.emplace_back([&, k] { table.apply(&frame[3 * band * k], 3 * band); });
+    threads.emplace_back([&, k] { table.apply(&frame[3 * band * k], 3 * band, Layout::rgb); });
   }
   for (std::thread &thread : threads) thread.join();
 
@@ -278,18 +278,18 @@ static void a_frame_is_compared_and_left_unchanged() {
   EXPECT(is_the_dents_report(compared.report, 1) && compared.differences.empty());
   EXPECT(std::memcmp(pixels.data(), dent_pixels().data(), pixels.size() * sizeof(float)) == 0);
 
-  Rgb given = lutbake::compare({look}, flat, {&pixels[8], 3}, 0).report.worst.color;
+  Rgb given = lutbake::compare({look}, flat, {&pixels[8], 3, Layout::rgb}, 0).report.worst.color;
   EXPECT(std::isnan(given.r) && given.g == -3 && given.b == 9);
 }
 
 static void a_comparison_that_is_refused_says_why() {
   const Table table(2, numbers_of(2, unchanged));
   const float pixels[12] = {};
-  EXPECT(refusal([&] { lutbake::compare({}, table, {pixels, 3}, 0.1); }) == "the stack has no tables");
-  EXPECT(refusal([&] { lutbake::compare({table}, table, {nullptr, 0}, 0.1); }) == "the frame is empty");
-  EXPECT(refusal([&] { lutbake::compare({table}, table, {pixels, 7}, 0.1); }) ==
+  EXPECT(refusal([&] { lutbake::compare({}, table, {pixels, 3, Layout::rgb}, 0.1); }) == "the stack has no tables");
+  EXPECT(refusal([&] { lutbake::compare({table}, table, {nullptr, 0, Layout::rgb}, 0.1); }) == "the frame is empty");
+  EXPECT(refusal([&] { lutbake::compare({table}, table, {pixels, 7, Layout::rgb}, 0.1); }) ==
          "the frame ends partway through a pixel");
-  EXPECT(refusal([&] { lutbake::compare({table}, table, {pixels, 3}, NAN); }) ==
+  EXPECT(refusal([&] { lutbake::compare({table}, table, {pixels, 3, Layout::rgb}, NAN); }) ==
          "the tolerance has to be 0 or more, not NaN");
   thrown_by<std::invalid_argument>([&] { lutbake::compare({table}, table, {pixels, 12, Layout(3)}, 0.1); });
 }
@@ -332,12 +332,12 @@ static void a_bake_for_footage_reports_its_worst_gray_either_way() {
 static void a_bake_for_footage_that_is_refused_says_why() {
   const Table table(2, numbers_of(2, unchanged));
   const float pixels[12] = {};
-  const Frame good = {pixels, 12};
+  const Frame good = {pixels, 12, Layout::rgb}, cut_short = {pixels, 7, Layout::rgb}, empty = {nullptr, 0, Layout::rgb};
   EXPECT(refusal([&] { bake_for_footage({table}, {}, 0.1, {good}, 0); }) == "no sizes are allowed");
   EXPECT(refusal([&] { bake_for_footage({table}, {2}, 0.1, {}, 0); }) == "there are no frames");
   EXPECT(refusal([&] { bake_for_footage({table}, {2}, 0.1, {good}, 1'000'001); }) ==
          "the allowance has to be 0 to 1000000 pixels per million, not 1000001");
-  EXPECT(refusal([&] { bake_for_footage({table}, {2}, 0.1, {good, {pixels, 7}, {nullptr, 0}}, 0); }) ==
+  EXPECT(refusal([&] { bake_for_footage({table}, {2}, 0.1, {good, cut_short, empty}, 0); }) ==
          "frame 1 ends partway through a pixel");
   thrown_by<std::invalid_argument>([&] { bake_for_footage({table}, {2}, 0.1, {good, {pixels, 12, Layout(3)}}, 0); });
 }
@@ -461,7 +461,7 @@ static std::vector<double> results_between(Enter enter, Leave leave) {
 
   enter();
   Table table(4, numbers);
-  table.apply(results.data(), results.size());
+  table.apply(results.data(), results.size(), Layout::rgb);
   table.apply(title.data(), title.size(), Layout::premultiplied);
   Rgb one = table.map({0.3f, 0.7f, NAN});
   std::vector<float> baked = lutbake::bake({table}, {6}, INFINITY).table.numbers();
@@ -603,7 +603,9 @@ static void no_call_leaks_or_gives_a_wrong_answer_wherever_memory_runs_out() {
   run_out_of_memory_throughout([&] {
     EXPECT(lutbake::compare({table}, table, frame_of(pixels, Layout::premultiplied), 0).report.over == 0);
   });
-  run_out_of_memory_throughout([&] { refusal([&] { lutbake::compare({table}, flat, {nullptr, 0}, 0.25); }); });
+  run_out_of_memory_throughout([&] {
+    refusal([&] { lutbake::compare({table}, flat, {nullptr, 0, Layout::rgb}, 0.25); });
+  });
   run_out_of_memory_throughout([&] {
     EXPECT(bake_for_footage({table}, {2, 9}, 0.25, {frame, frame}, 0).table.numbers() == numbers);
   });
