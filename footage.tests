@@ -5,7 +5,7 @@ import ./pixels { Layout }
 import ./rgb as measuring { Rgb }
 import ./samples { bump, gray, model_comparisons, model_report, on_the_bump, random_color }
 import ./samples { faintly_on_the_bump, premultiplied_frame, random_pixels, rgb_frame, squared }
-import ./samples { model_visible, table_of }
+import ./samples { model_visible, rgb, table_of }
 
 fn black(pixels: Size) -> List<F32> { List.filled(3 * pixels, F32(0)) }
 
@@ -71,7 +71,7 @@ test "a miss reports on every frame, and names the first that falls short" {
     == [(0, 0), (3, 1), (3, 1)]
   expect FootageFailure.falls_short(miss).message()
     == "no allowed size is good enough: at size 2, frame 1 falls short, "
-      + "and the least tolerance that would do is 0.125"
+      + "and the least tolerance that would do at that size is 0.125"
 }
 
 test "the least tolerance depends on the allowance, and the same bake succeeds at it" {
@@ -104,7 +104,7 @@ test "a clear pixel earns no allowance, in footage of mixed layouts" {
   expect miss.least_tolerance == least
   expect FootageFailure.falls_short(miss).message()
     == "no allowed size is good enough: at size 2, frame 1 falls short, "
-      + "and the least tolerance that would do is {least}"
+      + "and the least tolerance that would do at that size is {least}"
 
   baked = bake_for_footage([bump()], [2], 0.05, footage, 1_000_000)
   report = baked.reports[1]
@@ -136,7 +136,23 @@ test "the grays have to be within the tolerance, whatever the allowance" {
   expect miss.least_tolerance == miss.worst_gray.difference
   expect FootageFailure.falls_short(miss).message()
     == "no allowed size is good enough: at size 2, the grays fall short, "
-      + "and the least tolerance that would do is {miss.worst_gray.difference}"
+      + "and the least tolerance that would do at that size is {miss.worst_gray.difference}"
+}
+
+fn curve_table(curve: fn(F32) -> F32) -> Table {
+  table_of(33, color => rgb(curve(color.r), curve(color.g), curve(color.b)))
+}
+
+test "a miss says that its tolerance is the largest size's, since a smaller size may need less" {
+  stack = [curve_table(x => F32(F64(x).pow(1.0 / 2.4))), curve_table(x => 0.9 * x + 0.1 * x * x)]
+  numbers: List<F32> = [0.5, 0.5, 0.5]
+  footage = [rgb_frame(numbers)]
+  miss = miss_of(stack, [33, 64], 1.0 / 1023.0, footage, 0)
+  expect (miss.least_tolerance - 0.00221).abs() < 5e-6
+  expect bake_for_footage(stack, [33, 64], 0.0015, footage, 0).lut.side() == 33
+  expect FootageFailure.falls_short(miss).message()
+    == "no allowed size is good enough: at size 64, the grays fall short, "
+      + "and the least tolerance that would do at that size is {miss.least_tolerance}"
 }
 
 test "of equally bad grays, the darkest is worst" {

@@ -310,7 +310,7 @@ static void a_bake_for_footage_reports_on_each_frame_either_way() {
   EXPECT(miss.size == 3 && are_right(miss.reports) && miss.short_frame == 1 && miss.least_tolerance == 0.25);
   EXPECT(std::string(miss.what()) ==
          "no allowed size is good enough: at size 3, frame 1 falls short, "
-         "and the least tolerance that would do is 0.25");
+         "and the least tolerance that would do at that size is 0.25");
   EXPECT(std::memcmp(pixels.data(), dent_pixels().data(), pixels.size() * sizeof(float)) == 0);
 }
 
@@ -376,6 +376,14 @@ static void a_bake_mixes_frames_of_all_three_layouts() {
   EXPECT(miss.short_frame == 2 && miss.reports[2].over == 3 && miss.least_tolerance == 0.125);
   EXPECT(refusal([&] { lutbake::compare({bump}, bump, {title.data(), 6, Layout::premultiplied}, 0.1); }) ==
          "the frame ends partway through a pixel");
+}
+
+static void the_least_tolerance_arrives_exactly_even_if_a_float_cannot_hold_it() {
+  const Table dip(3, numbers_of(3, [](Rgb color) { return same(color, {0.5f, 0, 0}) ? Rgb{0.1f, 0, 0} : color; }));
+  const std::vector<float> pixel = {0.5f, 0, 0};
+  auto miss = thrown_by<FootageFallsShort>([&] { bake_for_footage({dip}, {2}, 0.1, {frame_of(pixel)}, 0); });
+  EXPECT(miss.least_tolerance == 0.3999999985098839);
+  EXPECT(std::string(std::strrchr(miss.what(), ' ')) == " 0.3999999985098839");
 }
 
 static void a_premultiplied_4k_frame_gets_what_the_tool_made_of_it_by_hand() {
@@ -636,6 +644,7 @@ int main() {
   a_bake_for_footage_that_is_refused_says_why();
   threads_judge_one_frame_at_the_same_time();
   a_bake_mixes_frames_of_all_three_layouts();
+  the_least_tolerance_arrives_exactly_even_if_a_float_cannot_hold_it();
   a_premultiplied_4k_frame_gets_what_the_tool_made_of_it_by_hand();
   one_pixel_too_many_fails_a_4k_frame_even_the_last_of_ten();
   a_small_logo_in_a_clear_4k_frame_is_checked();
