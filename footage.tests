@@ -5,7 +5,7 @@ import ./pixels { Layout }
 import ./rgb as measuring { Rgb }
 import ./samples { bump, gray, model_comparisons, model_report, on_the_bump, random_color }
 import ./samples { faintly_on_the_bump, premultiplied_frame, random_pixels, rgb_frame, squared }
-import ./samples { model_visible, rgb, table_of }
+import ./samples { model_visible, random_table, rgb, table_of }
 
 fn black(pixels: Size) -> List<F32> { List.filled(3 * pixels, F32(0)) }
 
@@ -153,6 +153,24 @@ test "a miss says that its tolerance is the largest size's, since a smaller size
   expect FootageFailure.falls_short(miss).message()
     == "no allowed size is good enough: at size 64, the grays fall short, "
       + "and the least tolerance that would do at that size is {miss.least_tolerance}"
+}
+
+test "a miss's message is true of every size that it speaks for" (seed: Int) {
+  var rng = random.new(seed)
+  stack = [random_table(3 + rng.below(3), edit rng), squared()]
+  sizes = List.filled_by(3, _ => 2 + rng.below(6))
+  numbers = random_pixels(5, :rgb, gray(0.5), edit rng)
+  footage = [rgb_frame(numbers)]
+  message = FootageFailure.falls_short(miss_of(stack, sizes, 0.0, footage, 0)).message()
+
+  // It's read as a colorist would. Unless it says otherwise, its tolerance is for the whole bake.
+  words = message.split_in(ascii_set(" ,")).list()
+  named = words.filter_map(word => word.to_int())[0]
+  told = words[words.size - 1].to_float() else panic("{message}")
+  meant: List<Int> = if message.contains("at that size") { [named] } else { sizes }
+  expect meant.has(bake_for_footage(stack, meant, told, footage, 0).lut.side())
+  just_under = F64.from_bits(told.bits() - 1)
+  expect bake_for_footage(stack, meant, just_under, footage, 0) fails :falls_short(_)
 }
 
 test "of equally bad grays, the darkest is worst" {
