@@ -100,7 +100,7 @@ try {
 - **A report** has the number of pixels, how many are visible, how many are over, and the worst: its position, its color as given, what the stack and the table make of it, and the difference. Of equally bad pixels, the first is worst. The number of pixels, the positions and the list of differences include the clear ones.
 - **A size is good enough** if, in each frame by itself, the pixels over times a million are at most the allowance times the frame's visible pixels. So clear pixels earn no allowance, and a wholly clear frame is within any. Every gray has to be within the tolerance too, whatever the allowance.
 - **The answer** is the table that `bake` would make at the smallest such size, with a report for each frame and the worst gray.
-- **A miss** has no table. It has the largest allowed size's reports and worst gray, and the least tolerance at which that size would do with the same allowance. Its message gives that tolerance exactly, and names the first frame that falls short, or else the grays. A bake at that tolerance may find that a smaller size does too.
+- **A miss** has no table. It has the largest allowed size's reports and worst gray, and the least tolerance at which that size would do with the same allowance. Its message gives that tolerance exactly, says that it's for that size, and names the first frame that falls short, or else the grays. A smaller size may do at that tolerance too, or even at less.
 - **A refusal** throws `std::invalid_argument`, with the reason. NOTES.md lists what's refused.
 
 Ten 4K frames are 1.0 GB of the tool's memory, or 1.3 GB with alpha, and the library doesn't copy them. These figures are for one core of a cloud machine, and a stack of three tables of size 33 to 65.

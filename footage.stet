@@ -54,7 +54,7 @@ export fn FootageFailure.message(self) -> Text {
     :falls_short(miss) => {
       what = if miss.short_frame is some(at) { "frame {at} falls" } else { "the grays fall" }
       "no allowed size is good enough: at size {miss.size}, {what} short, "
-        + "and the least tolerance that would do is {miss.least_tolerance}"
+        + "and the least tolerance that would do at that size is {miss.least_tolerance}"
     }
   }
 }

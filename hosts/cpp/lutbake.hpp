@@ -108,7 +108,7 @@ struct FootageFallsShort : std::runtime_error {
   std::int64_t size;
   std::vector<FrameReport> reports;
   Comparison worst_gray;
-  double least_tolerance;                   // With the same allowance, this would do, and nothing less.
+  double least_tolerance;                   // The least that would do at that size, with the same allowance.
   std::optional<std::int64_t> short_frame;  // The first frame that falls short. If there's none, the grays do.
 };
 
