@@ -362,10 +362,15 @@ static void threads_judge_one_frame_at_the_same_time() {
 
 static Rgb bumped(Rgb color) { return same(color, {0.5f, 0, 0}) ? Rgb{0.75f, 0, 0} : color; }
 
+// Four premultiplied pixels, of which one is clear.
+static std::vector<float> title_pixels() {
+  return {0.125f, 0, 0, 0.25f, 0.25f, 0, 0, 0.5f, 0.5f, 0, 0, 0, 0.125f, 0, 0, 1};
+}
+
 static void a_bake_mixes_frames_of_all_three_layouts() {
   const Table bump(3, numbers_of(3, bumped));
   const std::vector<float> black(3000);
-  const std::vector<float> title = {0.125f, 0, 0, 0.25f, 0.25f, 0, 0, 0.5f, 0.5f, 0, 0, 0, 0.125f, 0, 0, 1};
+  const std::vector<float> title = title_pixels();
   const std::vector<Frame> frames = {frame_of(black), frame_of(black, Layout::rgba),
                                      frame_of(title, Layout::premultiplied)};
   lutbake::FootageBaked baked = bake_for_footage({bump}, {2, 3}, 0.125, frames, 0);
@@ -376,6 +381,19 @@ static void a_bake_mixes_frames_of_all_three_layouts() {
   EXPECT(miss.short_frame == 2 && miss.reports[2].over == 3 && miss.least_tolerance == 0.125);
   EXPECT(refusal([&] { lutbake::compare({bump}, bump, {title.data(), 6, Layout::premultiplied}, 0.1); }) ==
          "the frame ends partway through a pixel");
+}
+
+static void a_wrong_layout_is_refused_with_its_number() {
+  const Table table(2, numbers_of(2, negative));
+  std::vector<float> pixels(12, 0.25f);
+  const std::string reason = "the layout is wrong: 7 isn't rgb, rgba or premultiplied";
+  EXPECT(refusal([&] { table.apply(pixels.data(), pixels.size(), Layout(7)); }) == reason);
+  EXPECT(pixels == std::vector<float>(12, 0.25f));
+
+  const std::vector<float> title = title_pixels();
+  const Frame good = frame_of(title, Layout::premultiplied), bad = frame_of(pixels, Layout(7));
+  EXPECT(refusal([&] { lutbake::compare({table}, table, bad, 0.1); }) == reason);
+  EXPECT(refusal([&] { bake_for_footage({table}, {2}, 0.1, {good, bad, bad}, 0); }) == "in frame 1, " + reason);
 }
 
 static void the_least_tolerance_arrives_exactly_even_if_a_float_cannot_hold_it() {
@@ -644,6 +662,7 @@ int main() {
   a_bake_for_footage_that_is_refused_says_why();
   threads_judge_one_frame_at_the_same_time();
   a_bake_mixes_frames_of_all_three_layouts();
+  a_wrong_layout_is_refused_with_its_number();
   the_least_tolerance_arrives_exactly_even_if_a_float_cannot_hold_it();
   a_premultiplied_4k_frame_gets_what_the_tool_made_of_it_by_hand();
   one_pixel_too_many_fails_a_4k_frame_even_the_last_of_ten();
