@@ -2,6 +2,7 @@
 #include <algorithm>
 #include <atomic>
 #include <cfenv>
+#include <climits>
 #include <cmath>
 #include <cstdio>
 #include <cstdlib>
@@ -396,6 +397,34 @@ static void a_wrong_layout_is_refused_with_its_number() {
   EXPECT(refusal([&] { bake_for_footage({table}, {2}, 0.1, {good, bad, bad}, 0); }) == "in frame 1, " + reason);
 }
 
+static void any_wrong_layout_is_named_by_every_call_whatever_else_is_wrong() {
+  const Table table(2, numbers_of(2, negative));
+  std::vector<float> pixels(12, 0.25f);
+  std::vector<int> numbers = {INT_MIN, INT_MAX};
+  for (int i = 0; i < 600; i++) numbers.insert(numbers.end(), {-1 - i, 3 + i});
+
+  for (int number : numbers) {
+    const std::string reason = "the layout is wrong: " + std::to_string(number) + " isn't rgb, rgba or premultiplied";
+    for (std::size_t count : {0, 7, 12}) {
+      EXPECT(refusal([&] { table.apply(pixels.data(), count, Layout(number)); }) == reason);
+      EXPECT(pixels == std::vector<float>(12, 0.25f));
+
+      const Frame bad = {pixels.data(), count, Layout(number)};
+      EXPECT(refusal([&] { lutbake::compare({table}, table, bad, 0.1); }) == reason);
+      EXPECT(refusal([&] { lutbake::compare({}, table, bad, NAN); }) == reason);
+
+      // The frames before it are empty, and the one after it has another wrong layout.
+      for (std::size_t position : {0, 1, 12}) {
+        std::vector<Frame> frames(position, {nullptr, 0, Layout::rgb});
+        frames.insert(frames.end(), {bad, frame_of(pixels, Layout(1000))});
+        const std::string wanted = "in frame " + std::to_string(position) + ", " + reason;
+        EXPECT(refusal([&] { bake_for_footage({table}, {2}, 0.1, frames, 0); }) == wanted);
+        EXPECT(refusal([&] { bake_for_footage({}, {1}, NAN, frames, -1); }) == wanted);
+      }
+    }
+  }
+}
+
 static void the_least_tolerance_arrives_exactly_even_if_a_float_cannot_hold_it() {
   const Table dip(3, numbers_of(3, [](Rgb color) { return same(color, {0.5f, 0, 0}) ? Rgb{0.1f, 0, 0} : color; }));
   const std::vector<float> pixel = {0.5f, 0, 0};
@@ -663,6 +692,7 @@ int main() {
   threads_judge_one_frame_at_the_same_time();
   a_bake_mixes_frames_of_all_three_layouts();
   a_wrong_layout_is_refused_with_its_number();
+  any_wrong_layout_is_named_by_every_call_whatever_else_is_wrong();
   the_least_tolerance_arrives_exactly_even_if_a_float_cannot_hold_it();
   a_premultiplied_4k_frame_gets_what_the_tool_made_of_it_by_hand();
   one_pixel_too_many_fails_a_4k_frame_even_the_last_of_ten();
