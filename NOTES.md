@@ -22,7 +22,7 @@
 - The allowed sizes may be in any order, and may repeat. One that's outside 2 to 256 refuses the whole bake.
 - Either bake is refused if its stack is empty, no sizes are allowed, or the tolerance is negative or NaN. Comparing is refused for the same stacks and tolerances.
 - A frame that's empty or ends partway through a pixel is refused. So is a bake for no frames, or with an allowance outside 0 to 1,000,000.
-- A call with several bad arguments is refused for the first of these: the stack, the tolerance, the sizes, having no frames, the allowance, the first bad frame.
+- A call with several bad arguments is refused for the first of these: a wrong layout, the stack, the tolerance, the sizes, having no frames, the allowance, the first bad frame.
 - A miss names the first frame that falls short at the tolerance that was asked for. A later frame, or the grays, may be what sets the least tolerance.
 - Of equally bad grays, the darkest is the worst.
 - A difference that equals the tolerance is within it. An infinite tolerance gives the smallest allowed size.

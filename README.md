@@ -158,4 +158,4 @@ The proofs are about the Stet code, and don't cover time or memory. They assume 
 The interpolation is also compared with a second, plain model, at sizes 2 to 7, 17, 32, 33, 64 and 65. Premultiplied pixels are compared with dividing and multiplying by hand, on a 4K frame too. Comparing and baking for footage are tested against a model that applies the tables to copies of the frames.
 
 ## What's checked at run time
-A `Layout` that's none of the three is refused as the call enters the library, and throws `std::invalid_argument`.
+A `Layout` that's none of the three is refused by the C++ header, before any other argument and with nothing changed. It throws `std::invalid_argument`, whose reason gives the layout's number and, in a bake, the first frame that has such a layout. That check is only tested.

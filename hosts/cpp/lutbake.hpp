@@ -24,8 +24,8 @@ using Rgb = lutbake_Rgb;
 using Comparison = lutbake_Comparison;
 using FrameReport = lutbake_FrameReport;
 
-// The channels of each pixel, in order.
-enum class Layout : lutbake_Layout {
+// The channels of each pixel, in order. It's wider than the library's byte, in which 256 would pass for rgb.
+enum class Layout : int {
   rgb = lutbake_Layout_rgb,
   rgba = lutbake_Layout_rgba,
 
@@ -69,7 +69,23 @@ std::string message_of(lutbake_TryStatus (*describe)(lutbake_Heap *, const Reaso
   return std::string(text.data, text.size);
 }
 
-inline lutbake_Frame lend(const Frame &frame) { return {{frame.pixels, frame.count}, lutbake_Layout(frame.layout)}; }
+// The library would stop at a wrong layout too, but couldn't say why. `position` is a frame's among several.
+inline lutbake_Layout checked(Layout layout, std::optional<std::size_t> position = std::nullopt) {
+  switch (layout) {
+    case Layout::rgb:
+    case Layout::rgba:
+    case Layout::premultiplied:
+      return lutbake_Layout(layout);
+  }
+
+  std::string where = position ? "in frame " + std::to_string(*position) + ", " : "";
+  throw std::invalid_argument(where + "the layout is wrong: " + std::to_string(int(layout)) +
+                              " isn't rgb, rgba or premultiplied");
+}
+
+inline lutbake_Frame lend(const Frame &frame, std::optional<std::size_t> position = std::nullopt) {
+  return {{frame.pixels, frame.count}, checked(frame.layout, position)};
+}
 
 inline std::vector<FrameReport> copy_of(const lutbake_FrameReportList &reports) {
   return {reports.data, reports.data + reports.size};
@@ -158,10 +174,10 @@ class Table {
   Rgb map(Rgb color) const { return lutbake_map_color(handle(), &color); }
 
   // Maps `count` floats of interleaved pixels in place, and leaves any alpha alone. Throws
-  // std::invalid_argument, with nothing changed, if the last pixel isn't whole.
+  // std::invalid_argument, with nothing changed, if the layout is wrong or the last pixel isn't whole.
   void apply(float *pixels, std::size_t count, Layout layout) const {
     lutbake_NothingOrPartialPixel ended;
-    detail::require_returned(lutbake_try_apply(nullptr, handle(), {pixels, count}, lutbake_Layout(layout), &ended));
+    detail::require_returned(lutbake_try_apply(nullptr, handle(), {pixels, count}, detail::checked(layout), &ended));
     if (ended.kind == lutbake_NothingOrPartialPixel_failed) throw std::invalid_argument("the last pixel isn't whole");
   }
 
@@ -259,7 +275,7 @@ inline FootageBaked bake_for_footage(const std::vector<Table> &stack, const std:
                                      double tolerance, const std::vector<Frame> &frames, std::int64_t allowance) {
   std::vector<lutbake_Table> lent = Table::lend(stack);
   std::vector<lutbake_Frame> footage;
-  for (const Frame &frame : frames) footage.push_back(detail::lend(frame));
+  for (std::size_t i = 0; i < frames.size(); i++) footage.push_back(detail::lend(frames[i], i));
 
   auto owner = std::make_shared<Table::Owner>();
   lutbake_FootageBakedOrBakeFailureOrFootageFailure ended;
