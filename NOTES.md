@@ -17,6 +17,7 @@
 11. A premultiplied pixel whose alpha is 1 gets exactly the color that it would get without alpha.
 12. A clear premultiplied pixel, whose alpha is 0 or less, comes out black through any table. No pixel's alpha is ever changed.
 13. Padding a sound frame with clear pixels never changes whether a bake succeeds, its size, or a miss's least tolerance.
+14. Every call that has a bad argument is refused, with a reason that names what's wrong. Neither bake ever reports it as a miss.
 
 ## Other rules
 - The allowed sizes may be in any order, and may repeat. One that's outside 2 to 256 refuses the whole bake.

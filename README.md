@@ -140,12 +140,12 @@ These hold for every size of table, and for any numbers. A table's own grays are
 - Whether it succeeds or misses, `bake` reports the worst of the checked colors, and is right about what the stack and the table make of it.
 - Whether it succeeds or misses, a bake for footage gives the right reports and worst gray. A miss names the first frame that falls short. If it names none, the grays fall short.
 - After a bake for footage misses, the largest allowed size is good enough at the least tolerance and at any larger one, and at nothing less. A smaller size may do at less.
-- If an argument is invalid, neither bake gives a table. A refusal names an argument that really is wrong, and if that's a frame, it's the first bad one. For footage, an invalid argument is always refused. That `bake` always refuses one, and never reports a miss instead, is only tested.
+- Either bake is refused exactly when an argument is invalid, so it never gives a table or a miss for one. A refusal names an argument that really is wrong, and if that's a frame, it's the first bad one.
 
 **Every call**
 - No numbers make the library panic. Checking a table, applying one, comparing and baking always end.
 
-The proofs are about the Stet code, and don't cover time or memory. They assume that the tool passes valid pointers, and that the generated C puts the processor in its default floating-point mode for each call.
+The proofs are about the Stet code, and don't cover time, memory or a `Layout` that's none of the three. They assume that the tool passes valid pointers and true counts, and that the generated C puts the processor in its default floating-point mode for each call.
 
 ## What's only tested
 - That a mapped channel stays within the range of the table's entries, and that a grid point gets exactly its entry where a float can hold that point.

@@ -76,13 +76,15 @@ export fn bake(stack: [Table], sizes: [Int], tolerance: F64) -> Baked fails Bake
 
   // The color that it reports is the worst.
   claim if succeeds { is_worst(stack, result.lut, result.worst) }
-  claim if makes_sense { succeeds or fails :no_size_is_enough(_) }
   claim if fails :no_size_is_enough(miss) {
     stack.size > 0
       and sizes.max() == miss.size
       and miss.worst.difference > tolerance
       and is_worst(stack, flatten(stack, miss.size), miss.worst)
   }
+
+  // A bad argument is always refused, and never reported as a miss.
+  claim makes_sense == (succeeds or fails :no_size_is_enough(_))
 
   // A refusal names an argument that really is wrong.
   claim if fails :empty_stack { stack.size == 0 }
