@@ -1,7 +1,7 @@
 # Notes
 
 ## Open questions about the spec
-1. What should a premultiplied pixel become if its alpha is NaN or infinite, or if multiplying by its alpha overflows? Dividing and multiplying as the ticket says would give a NaN or an infinity there, which breaks rule 3. So rule 3 is kept, as the last of the other rules says.
+1. Should rule 14 cover a pointer and a count that aren't a real buffer? The library can't tell in general, so that's still the tool's duty. A null pointer to 12 numbers crashes, and a count of -1 throws `std::bad_alloc`.
 
 ## Rules that must always hold
 1. A damaged table never touches a pixel, and I'm told what's wrong with it. A sound table is never refused.

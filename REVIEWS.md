@@ -1,4 +1,5 @@
 # Reviews
+The ticket at c2d20ef has settled every question below. README.md and NOTES.md say what holds today.
 
 ## 2027-01-06, at f7e9129
 **No bug was found.**

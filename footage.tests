@@ -44,6 +44,16 @@ test "colors that aren't in the footage aren't checked" {
   expect bake([bump()], [3, 2], 0.125).lut.side() == 3
 }
 
+// README.md gives this limit, so change it with the test.
+test "footage that's left as 0 to 1023, or is all NaN, gets a perfect report" {
+  shot = across_the_bump()
+  expect miss_of([bump()], [2], 0.05, [rgb_frame(shot)], 0).short_frame == 0
+  for broken in [shot.map(x => x * 1023.0), shot.map(_ => F32.nan())] {
+    baked = bake_for_footage([bump()], [2], 0.05, [rgb_frame(broken)], 0)
+    expect (baked.reports[0].over, baked.reports[0].worst.difference) == (0, 0.0)
+  }
+}
+
 test "a good frame doesn't make up for a bad one" {
   (good, bad) = (black(1000), on_the_bump())
   footage = [rgb_frame(good), rgb_frame(bad)]
