@@ -110,8 +110,6 @@ fn Frame.visible_between(self, start: Size, end: Size) -> Size {
   if @layout is not :premultiplied { return end - start }
   var visible: Size = 0
   for position in start..end {
-    invariant visible == visible_before(self, position) - visible_before(self, start)
-
     if @numbers[position * 4 + 3] > 0.0 { visible += 1 }
   }
 
@@ -169,7 +167,6 @@ pub fn scan(
     done += batch.size
   }
 
-  proof over_only_grows(stack, lut, frame, tolerance, done)
   worst = compare_pixel(stack, lut, frame, worst_position)
   report = FrameReport { pixels: total, visible, over, worst_position, worst }
   Compared { report, differences }

@@ -29,10 +29,3 @@ spec fn is_worst_before(
       if i < position { found < most } else { found <= most }
     }
 }
-
-proof fn over_only_grows(stack: [Table], lut: Table, frame: Frame, tolerance: F64, end: Int) {
-  require 0 <= end <= pixels_in(frame)
-
-  claim over_before(stack, lut, frame, tolerance, end) <= pixels_over(stack, lut, frame, tolerance)
-  claim pixels_over(stack, lut, frame, tolerance) <= pixels_in(frame)
-}

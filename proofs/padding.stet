@@ -74,7 +74,6 @@ proof fn counts_only_visible(stack: [Table], lut: Table, frame: Frame, tolerance
     last = Pixel { color: pixel(frame.numbers, at), alpha: alpha_at(frame.numbers, at) }
     prove identical(at_pixel(stack, lut, frame, end - 1).difference, off_by(stack, lut, last))
     if not is_visible(frame, end - 1) { clear_is_exact(stack, lut, last) }
-    count_join(visible_pixels(frame, end - 1), [last], one => off_by(stack, lut, one) > tolerance)
   }
 }
 

@@ -34,5 +34,5 @@ proof fn stays_gray(lut: Table, color: Rgb, a: F32) {
   scale_alike(color.r, color.g, a)
   scale_alike(color.g, color.b, a)
   scale_alike(out.r, out.g, a)
-  scale_alike(out.g, out.b, a)
+  scale_alike(out.g, out.b, a)  // The same goes for the other pair.
 }
