@@ -93,7 +93,7 @@ try {
 
 **A table that's baked for footage is vouched for only on those frames and the 4,096 grays.** Any other color can be off by any amount, even in the next frame of the same shot. **A pixel that's over may be off by any amount too,** since the allowance only limits how many there are. So look at each report's worst pixel.
 
-**Broken footage can get a perfect report.** A shot that would miss can give a table with nothing over, and a worst difference of 0, if it's left as 0 to 1023 or is all NaN. Channels are clamped to 0..1 and a NaN counts as 0, so all its pixels land on the cube's corners, where a baked table is exact. The numbers alone can't say whether a frame is broken, so it isn't refused. The tool has to scale and check its footage first.
+**Broken footage can get a perfect report.** A shot that would miss can give a table with nothing over, and a worst difference of 0, if it's left as 0 to 1023 or is all NaN. Channels are clamped to 0..1 and a NaN counts as 0, so its pixels land on the cube's corners, where a baked table is exact. The numbers alone can't say whether a frame is broken, so it isn't refused. The tool has to scale and check its footage first.
 
 - **Frames** may differ in length and layout. They're never changed. Out-of-range values and NaN are treated as by `apply`. Frames and pixels count from 0.
 - **Alpha** plays a part only in a premultiplied frame. There the stack and the table both give premultiplied colors, and the difference is between those, so a faint pixel counts for less. A clear pixel is off by 0. The stack's color is what you'd get by applying its tables one after another.
