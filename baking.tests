@@ -2,7 +2,8 @@ import random
 import ./color_sets { ColorSet }
 import ./interpolation { map_color }
 import ./rgb as measuring { Rgb, difference }
-import ./samples { gray, is_near, model_color, random_color, random_neutral_table, rgb, table_of }
+import ./samples { bump, gray, is_near, model_color, random_color, random_neutral_table }
+import ./samples { rgb, table_of }
 
 // A table of n points misses x * x by 1 / (2n - 2)^2, in the middle of each cell.
 fn squared() -> Table {
@@ -99,6 +100,12 @@ test "bad arguments are refused" {
   }
 }
 
+test "a bake with several bad arguments is refused for the first" {
+  expect bake([], [], -1.0) fails :empty_stack
+  expect bake([bump()], [], -1.0) fails :bad_tolerance(_)
+  expect bake([bump()], [300, 1], 0.0) fails :bad_size(300)
+}
+
 test "the largest entries don't overflow the difference" {
   wild = table_of(3, color => gray(if color.r == 0.5 { F32.max_value() } else { -F32.max_value() }))
   expect bake([wild], [2], 1e38) fails :no_size_is_enough(_)
@@ -176,3 +183,24 @@ test "a later table's entry is missed if no checked color is sent near it" {
 }
 
 fn doubled(channel: F32) -> F32 { (0.5 + 2.0 * (channel - 0.5)).clamp(0.0, 1.0) }
+
+// README.md gives this limit, so change it with the test.
+test "a value over 1 is clipped between tables, and the bake doesn't report it" {
+  brighter = table_of(2, color => rgb(color.r * 4.0, color.g * 4.0, color.b * 4.0))
+  darker = table_of(2, color => rgb(color.r / 4.0, color.g / 4.0, color.b / 4.0))
+  baked = bake([brighter, darker], [2, 5], 0.0)
+  expect (baked.lut.side(), baked.worst.difference) == (5, 0.0)
+  expect map_color(baked.lut, gray(1.0)) == gray(0.25)
+  expect map_color(baked.lut, gray(0.125)) == gray(0.125)
+}
+
+// README.md gives this limit, so change it with the test.
+test "the tolerance is loose in the shadows if a stack ends in linear light" {
+  linear = table_of(65, color => rgb(light(color.r), light(color.g), light(color.b)))
+  baked = bake([linear], [17, 33, 65], 2.0 / 1023.0)
+  expect baked.lut.side() == 17
+  expect is_near(map_color(baked.lut, gray(1.0 / 64.0)), gray(0.000322), 5e-7)
+  expect is_near(map_color(linear, gray(1.0 / 64.0)), gray(0.000046), 5e-7)
+}
+
+fn light(signal: F32) -> F32 { F32(F64(signal).pow(2.4)) }

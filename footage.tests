@@ -98,6 +98,19 @@ test "a later frame may set the least tolerance, though the first is named" {
   expect (miss.short_frame, miss.least_tolerance) == (0, 0.25)
 }
 
+test "the grays may set the least tolerance, though a frame is named" {
+  look = table_of(3, color => {
+    if color == rgb(0.5, 0.0, 0.0) { return rgb(0.625, 0.0, 0.0) }
+    if color == gray(0.5) { rgb(0.5, 0.75, 0.5) } else { color }
+  })
+
+  numbers: List<F32> = [0.5, 0.0, 0.0]
+  miss = miss_of([look], [2], 0.1, [rgb_frame(numbers)], 0)
+  expect (miss.short_frame, miss.reports[0].worst.difference) == (0, 0.125)
+  expect miss.least_tolerance == miss.worst_gray.difference
+  expect (miss.least_tolerance - 0.24994).abs() < 5e-6
+}
+
 test "faint pixels can do with a smaller table" {
   numbers = faintly_on_the_bump()
   (faint, straight) = (premultiplied_frame(numbers), Frame { numbers, layout: :rgba })

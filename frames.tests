@@ -72,6 +72,19 @@ test "a faint pixel counts for less, and a clear one is off by 0" {
   }
 }
 
+test "a clear pixel is the worst if it comes first and no pixel is off" {
+  numbers: List<F32> = [0.5, 0.25, 0.0, 0.0, 0.0, 0.0, 1.0, 1.0]
+  black = rgb(0.0, 0.0, 0.0)
+  report = compare([bump()], identity(), premultiplied_frame(numbers), 0.0, false).report
+  expect (report.pixels, report.visible, report.over, report.worst_position) == (2, 1, 0, 0)
+  expect report.worst == Comparison {
+    color: rgb(0.5, 0.25, 0.0),
+    from_stack: black,
+    from_table: black,
+    difference: 0.0,
+  }
+}
+
 test "a premultiplied pixel is visible if its alpha is over 0, however slightly or far" {
   var numbers = List<F32>()
   for alpha in [0.0, -1.0, F32.nan()] { numbers.extend([0.5, 0.0, 0.0, alpha]) }
@@ -132,6 +145,11 @@ test "bad arguments are refused" {
   for tolerance in [-1e-9, F64.nan()] {
     expect compare(stack, lut, rgb_frame(numbers), tolerance, false) fails :bad_tolerance(_)
   }
+}
+
+test "a comparison with several bad arguments is refused for the first" {
+  expect compare([], identity(), rgb_frame([]), -1.0, false) fails :empty_stack
+  expect compare([bump()], identity(), rgb_frame([]), -1.0, false) fails :bad_tolerance(_)
 }
 
 test FrameFault.message {

@@ -52,6 +52,12 @@ test "the divided color is clamped, and an alpha over 1 isn't" {
   expect after(negative(), :premultiplied, [1.25, 0.625, 0.0, 1.25]) == [0.0, 0.625, 1.25, 1.25]
 }
 
+// README.md gives this limit, so change it with the test.
+test "even an identity clips a color that's above its alpha" {
+  expect after(table_of(2, color => color), :premultiplied, [0.5, 0.25, 0.0, 0.125])
+    == [0.125, 0.125, 0.0, 0.125]
+}
+
 // What the tool did for itself, except where that gave a NaN or an infinity.
 fn model_premultiplied(lut: Table, pixel: [F32]) -> List<F32> {
   if not (pixel[3] > 0.0) { return [0.0, 0.0, 0.0, pixel[3]] }

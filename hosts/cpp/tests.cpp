@@ -384,6 +384,17 @@ static void a_bake_mixes_frames_of_all_three_layouts() {
          "the frame ends partway through a pixel");
 }
 
+static void a_call_with_several_bad_arguments_is_refused_for_the_first() {
+  const Table bump(3, numbers_of(3, bumped)), identity(2, numbers_of(2, unchanged));
+  EXPECT(refusal([&] { lutbake::bake({}, {}, -1); }) == "the stack has no tables");
+  EXPECT(refusal([&] { lutbake::bake({bump}, {}, -1); }) == "the tolerance has to be 0 or more, not -1");
+  EXPECT(refusal([&] { lutbake::bake({bump}, {300, 1}, 0); }) == "a table has 2 to 256 points on a side, not 300");
+
+  const Frame empty = {nullptr, 0, Layout::rgb};
+  EXPECT(refusal([&] { lutbake::compare({}, identity, empty, -1); }) == "the stack has no tables");
+  EXPECT(refusal([&] { lutbake::compare({bump}, identity, empty, -1); }) == "the tolerance has to be 0 or more, not -1");
+}
+
 static void a_wrong_layout_is_refused_with_its_number() {
   const Table table(2, numbers_of(2, negative));
   std::vector<float> pixels(12, 0.25f);
@@ -691,6 +702,7 @@ int main() {
   a_bake_for_footage_that_is_refused_says_why();
   threads_judge_one_frame_at_the_same_time();
   a_bake_mixes_frames_of_all_three_layouts();
+  a_call_with_several_bad_arguments_is_refused_for_the_first();
   a_wrong_layout_is_refused_with_its_number();
   any_wrong_layout_is_named_by_every_call_whatever_else_is_wrong();
   the_least_tolerance_arrives_exactly_even_if_a_float_cannot_hold_it();
