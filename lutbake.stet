@@ -6,7 +6,7 @@
 must not panic
 
 import ./baking
-import ./footage
+import ./footage_baking
 import ./frames
 import ./padding
 import ./pixels

@@ -2,7 +2,7 @@
 
 part proofs/padding
 
-import ./footage { FootageFailure, bake_for_footage, is_enough }
+import ./footage_baking { FootageFailure, bake_for_footage, is_enough }
 import ./frames { Frame }
 import ./pixels { Layout, alpha_at, applied, pixel }
 import ./premultiplied { is_clear }

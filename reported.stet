@@ -1,6 +1,6 @@
 // What a frame's report has to say, and when a table suits some footage. Only claims use this. It
 // reads a pixel as the claims on `apply` do, and shares no counting with frames.stet or
-// footage.stet.
+// footage_baking.stet.
 
 import ./comparing { Comparison, keeps_grays }
 import ./frames { Frame, FrameFault, FrameReport }

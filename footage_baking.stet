@@ -1,6 +1,6 @@
 // Bakes a stack into the smallest table that's good enough on the colorist's own frames.
 
-part proofs/footage
+part proofs/footage_baking
 
 import ./baking { BakeFailure, check_stack_and_tolerance, largest_of }
 import ./comparing { Comparison, is_worst_gray, worst_of_grays }

@@ -1,6 +1,6 @@
 // The counting behind an allowance, and behind the least tolerance.
 
-part of footage
+part of footage_baking
 
 proof fn judge_by_reports(
   stack: [Table],
