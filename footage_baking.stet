@@ -4,18 +4,14 @@ part proofs/footage_baking
 
 import ./baking { BakeFailure, check_stack_and_tolerance, largest_of }
 import ./comparing { Comparison, is_worst_gray, worst_of_grays }
-import ./frames { Frame, FrameFault, FrameReport, scan }
+import ./footage { Allowance, FootageRefusal, check_footage, is_true_refusal, million }
+import ./frames { Frame, FrameReport, scan }
 import ./interpolation { map_color }
-import ./reported { are_reports, has_fault, has_none_over, is_report, is_sound, pixels_in }
+import ./reported { are_reports, has_none_over, is_report, is_sound, pixels_in }
 import ./reported { pixels_over, suits, suits_frame, visible_in }
 import ./rgb { Rgb }
 import ./stacks { flatten, has_neutral_grays, is_flattened }
 import ./tables { Table, TableSize }
-
-const million = 1_000_000
-
-// How many visible pixels in each million may be over the tolerance.
-type Allowance = Int where 0 <= it <= million
 
 // A table that's good enough, with a report for each frame and the gray on which it does worst.
 pub data FootageBaked { lut: Table, reports: List<FrameReport>, worst_gray: Comparison }
@@ -31,32 +27,15 @@ pub data FootageMiss {
   least_tolerance: F64,
 }
 
-pub data BadFrame { position: Int, fault: FrameFault }
-
-// Why there's no table. Only `falls_short` says anything about the look.
-pub type FootageFailure =
-  | no_frames
-  | bad_allowance(Int)
-  | bad_frame(BadFrame)
-  | falls_short(FootageMiss)
-
-FootageFailure is Shown {
+FootageMiss is Shown {
   fn text(self) -> Text { @message() }
 }
 
-// Returns the reason as a sentence for the colorist.
-export fn FootageFailure.message(self) -> Text {
-  match self {
-    :no_frames => "there are no frames"
-    :bad_allowance(allowance) =>
-      "the allowance has to be 0 to {million} pixels per million, not {allowance}"
-    :bad_frame(BadFrame { position, fault }) => "frame {position} {fault.description()}"
-    :falls_short(miss) => {
-      what = if miss.short_frame is some(at) { "frame {at} falls" } else { "the grays fall" }
-      "no allowed size is good enough: at size {miss.size}, {what} short, "
-        + "and the least tolerance that would do at that size is {miss.least_tolerance}"
-    }
-  }
+// Returns the miss as a sentence for the colorist.
+export fn FootageMiss.message(self) -> Text {
+  what = if @short_frame is some(at) { "frame {at} falls" } else { "the grays fall" }
+  "no allowed size is good enough: at size {@size}, {what} short, "
+    + "and the least tolerance that would do at that size is {@least_tolerance}"
 }
 
 // Returns the smallest table, of the allowed `sizes`, that keeps every checked gray within
@@ -68,7 +47,7 @@ export fn bake_for_footage(
   tolerance: F64,
   footage: [Frame],
   allowance: Int,
-) -> FootageBaked fails BakeFailure | FootageFailure {
+) -> FootageBaked fails BakeFailure | FootageRefusal | FootageMiss {
   spec makes_sense = stack.size > 0
     and tolerance >= 0.0
     and sizes.size > 0
@@ -120,12 +99,12 @@ export fn bake_for_footage(
       and is_worst_gray(stack, result.lut, result.worst_gray)
   }
 
-  claim makes_sense == (succeeds or fails FootageFailure(:falls_short(_)))
-  claim if fails FootageFailure(:falls_short(miss)) {
+  claim makes_sense == (succeeds or fails FootageMiss(_))
+  claim if fails FootageMiss(miss) {
     sizes.max() == miss.size and is_true_miss(stack, footage, tolerance, allowance, miss)
   }
 
-  claim if fails FootageFailure(:falls_short(miss)) {
+  claim if fails FootageMiss(miss) {
     miss.least_tolerance > tolerance and every other: F64 {
       is_enough(stack, miss.size, footage, other, allowance) == (other >= miss.least_tolerance)
     }
@@ -142,18 +121,11 @@ export fn bake_for_footage(
     }
   }
 
-  claim if fails FootageFailure(:no_frames) { footage.size == 0 }
-  claim if fails FootageFailure(:bad_allowance(named)) {
-    named == allowance and not (0 <= allowance <= 1_000_000)
-  }
-
-  claim if fails FootageFailure(:bad_frame(bad)) { is_first_bad(footage, bad) }
+  claim if fails FootageRefusal(reason) { is_true_refusal(footage, allowance, reason) }
 
   check_stack_and_tolerance(stack, tolerance)
   largest = largest_of(sizes)
-  if footage.is_empty() { fail FootageFailure.no_frames }
-  per_million = Allowance.of(allowance) else fail FootageFailure.bad_allowance(allowance)
-  if first_bad_frame(footage) is some(bad) { fail FootageFailure.bad_frame(bad) }
+  per_million = check_footage(footage, allowance)
 
   // These are counted just once, since a size that falls short often reads little of a frame.
   visible = footage.map(frame => frame.visible_count())
@@ -184,8 +156,7 @@ export fn bake_for_footage(
   }
 
   least = least_tolerance(stack, lut, footage, tolerance, per_million, reports, worst_gray)
-  miss = FootageMiss { size: largest, reports, worst_gray, short_frame, least_tolerance: least }
-  fail FootageFailure.falls_short(miss)
+  fail FootageMiss { size: largest, reports, worst_gray, short_frame, least_tolerance: least }
 }
 
 pub spec fn is_enough(
@@ -215,23 +186,6 @@ spec fn is_true_miss(
     and miss.short_frame
       == footage.find_where(frame => not suits_frame(stack, lut, frame, tolerance, allowance))
     and (miss.short_frame is not none or miss.worst_gray.difference > tolerance)
-}
-
-spec fn is_first_bad(footage: [Frame], bad: BadFrame) -> Bool {
-  0 <= bad.position < footage.size
-    and has_fault(footage[bad.position], bad.fault)
-    and every i in 0..bad.position { is_sound(footage[i]) }
-}
-
-fn first_bad_frame(footage: [Frame]) -> BadFrame? {
-  claim (result is none) == every frame in footage { is_sound(frame) }
-  claim if result is some(bad) { is_first_bad(footage, bad) }
-
-  for position, frame in footage {
-    if frame.fault() is some(fault) { return BadFrame { position, fault } }
-  }
-
-  none
 }
 
 // Returns how many of a frame's pixels may be over.

@@ -1,5 +1,6 @@
 import random
 import ./baking { bake }
+import ./footage { BadFrame }
 import ./frames { compare }
 import ./pixels { Layout }
 import ./rgb as measuring { Rgb }
@@ -17,7 +18,7 @@ fn miss_of(
   allowance: Int,
 ) -> FootageMiss {
   _ = bake_for_footage(stack, sizes, tolerance, footage, allowance) catch failure {
-    FootageFailure(:falls_short(miss)) = failure else panic("{failure}")
+    FootageMiss(miss) = failure else panic("{failure}")
     return miss
   }
 
@@ -79,7 +80,7 @@ test "a miss reports on every frame, and names the first that falls short" {
   expect (miss.size, miss.short_frame) == (2, 1)
   expect miss.reports.map(report => (report.over, report.worst_position))
     == [(0, 0), (3, 1), (3, 1)]
-  expect FootageFailure.falls_short(miss).message()
+  expect miss.message()
     == "no allowed size is good enough: at size 2, frame 1 falls short, "
       + "and the least tolerance that would do at that size is 0.125"
 }
@@ -125,7 +126,7 @@ test "a clear pixel earns no allowance, in footage of mixed layouts" {
     each((0, 0.125), (250_000, 0.125), (333_333, 0.125), (333_334, 0.0625), (750_000, 0.0625))
   miss = miss_of([bump()], [2], 0.05, footage, allowance)
   expect miss.least_tolerance == least
-  expect FootageFailure.falls_short(miss).message()
+  expect miss.message()
     == "no allowed size is good enough: at size 2, frame 1 falls short, "
       + "and the least tolerance that would do at that size is {least}"
 
@@ -144,7 +145,7 @@ test "a wholly clear frame isn't refused, and is within any allowance" {
 
 test "the tolerance in a miss's message reads back exactly" (miss: FootageMiss) {
   if not miss.least_tolerance.is_finite() { return }  // No bake reports such a miss.
-  shown = FootageFailure.falls_short(miss).message().words().list().last() else panic("it's blank")
+  shown = miss.message().words().list().last() else panic("it's blank")
   expect shown.to_float() == miss.least_tolerance
 }
 
@@ -157,7 +158,7 @@ test "the grays have to be within the tolerance, whatever the allowance" {
   expect (miss.reports[0].over, miss.short_frame) == (0, none)
   expect (miss.worst_gray.difference - 0.24994).abs() < 5e-6
   expect miss.least_tolerance == miss.worst_gray.difference
-  expect FootageFailure.falls_short(miss).message()
+  expect miss.message()
     == "no allowed size is good enough: at size 2, the grays fall short, "
       + "and the least tolerance that would do at that size is {miss.worst_gray.difference}"
 }
@@ -173,7 +174,7 @@ test "a miss says that its tolerance is the largest size's, since a smaller size
   miss = miss_of(stack, [33, 64], 1.0 / 1023.0, footage, 0)
   expect (miss.least_tolerance - 0.00221).abs() < 5e-6
   expect bake_for_footage(stack, [33, 64], 0.0015, footage, 0).lut.side() == 33
-  expect FootageFailure.falls_short(miss).message()
+  expect miss.message()
     == "no allowed size is good enough: at size 64, the grays fall short, "
       + "and the least tolerance that would do at that size is {miss.least_tolerance}"
 }
@@ -184,7 +185,7 @@ test "a miss's message is true of every size that it speaks for" (seed: Int) {
   sizes = List.filled_by(3, _ => 2 + rng.below(6))
   numbers = random_pixels(5, :rgb, gray(0.5), edit rng)
   footage = [rgb_frame(numbers)]
-  message = FootageFailure.falls_short(miss_of(stack, sizes, 0.0, footage, 0)).message()
+  message = miss_of(stack, sizes, 0.0, footage, 0).message()
 
   // It's read as a colorist would. Unless it says otherwise, its tolerance is for the whole bake.
   words = message.split_in(ascii_set(" ,")).list()
@@ -193,7 +194,7 @@ test "a miss's message is true of every size that it speaks for" (seed: Int) {
   meant: List<Int> = if message.contains("at that size") { [named] } else { sizes }
   expect meant.has(bake_for_footage(stack, meant, told, footage, 0).lut.side())
   just_under = F64.from_bits(told.bits() - 1)
-  expect bake_for_footage(stack, meant, just_under, footage, 0) fails :falls_short(_)
+  expect bake_for_footage(stack, meant, just_under, footage, 0) fails FootageMiss { .. }
 }
 
 test "of equally bad grays, the darkest is worst" {
@@ -289,25 +290,25 @@ test "bad arguments are refused, and aren't misses" {
   expect bake_for_footage(stack, [], 0.1, footage, 0) fails BakeFailure.no_sizes
   expect bake_for_footage(stack, [3, 257], 0.1, footage, 0) fails BakeFailure.bad_size(257)
   expect bake_for_footage(stack, [2], each(-0.1, F64.nan()), footage, 0) fails :bad_tolerance(_)
-  expect bake_for_footage(stack, [2], 0.1, [], 0) fails FootageFailure.no_frames
+  expect bake_for_footage(stack, [2], 0.1, [], 0) fails FootageRefusal.no_frames
   for allowance in [Int.min_value(), -1, 1_000_001, Int.max_value()] {
-    expect bake_for_footage(stack, [2], 0.1, footage, allowance) fails FootageFailure.bad_allowance(
+    expect bake_for_footage(stack, [2], 0.1, footage, allowance) fails FootageRefusal.bad_allowance(
       allowance
     )
   }
 
   several = [rgb_frame(numbers), rgb_frame(numbers[..7]), rgb_frame([])]
-  expect bake_for_footage(stack, [2], 0.1, several, 0) fails FootageFailure.bad_frame(BadFrame {
+  expect bake_for_footage(stack, [2], 0.1, several, 0) fails FootageRefusal.bad_frame(BadFrame {
     position: 1,
     fault: :extra_numbers(1),
   })
 
-  expect bake_for_footage(stack, [2], 0.1, several[2..], 0) fails FootageFailure.bad_frame(
+  expect bake_for_footage(stack, [2], 0.1, several[2..], 0) fails FootageRefusal.bad_frame(
     BadFrame { position: 0, fault: :empty }
   )
 
   cut_short = [premultiplied_frame(numbers[..6])]
-  expect bake_for_footage(stack, [2], 0.1, cut_short, 0) fails FootageFailure.bad_frame(BadFrame {
+  expect bake_for_footage(stack, [2], 0.1, cut_short, 0) fails FootageRefusal.bad_frame(BadFrame {
     position: 0,
     fault: :extra_numbers(2),
   })
@@ -319,10 +320,4 @@ test "a bake with several bad arguments is refused for the first" {
   expect bake_for_footage([bump()], [], 0.0, [], -1) fails :no_sizes
   expect bake_for_footage([bump()], [2], 0.0, [], -1) fails :no_frames
   expect bake_for_footage([bump()], [2], 0.0, [rgb_frame([])], -1) fails :bad_allowance(_)
-}
-
-test FootageFailure.message {
-  :no_frames         => "there are no frames"
-  :bad_allowance(-1) => "the allowance has to be 0 to 1000000 pixels per million, not -1"
-  :bad_frame(BadFrame { position: 2, fault: :empty }) => "frame 2 is empty"
 }

@@ -2,7 +2,7 @@
 
 part proofs/padding
 
-import ./footage_baking { FootageFailure, bake_for_footage, is_enough }
+import ./footage_baking { FootageMiss, bake_for_footage, is_enough }
 import ./frames { Frame }
 import ./pixels { Layout, alpha_at, applied, pixel }
 import ./premultiplied { is_clear }
@@ -84,7 +84,7 @@ fn outcome(
   allowance: Int,
 ) -> Outcome {
   baked = bake_for_footage(stack, sizes, tolerance, shots, allowance) catch failure {
-    FootageFailure(:falls_short(miss)) = failure else return :refused
+    FootageMiss(miss) = failure else return :refused
     return :missed(Shortfall { size: miss.size, least_tolerance: miss.least_tolerance })
   }
 

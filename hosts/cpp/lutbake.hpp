@@ -278,22 +278,23 @@ inline FootageBaked bake_for_footage(const std::vector<Table> &stack, const std:
   for (std::size_t i = 0; i < frames.size(); i++) footage.push_back(detail::lend(frames[i], i));
 
   auto owner = std::make_shared<Table::Owner>();
-  lutbake_FootageBakedOrBakeFailureOrFootageFailure ended;
+  lutbake_FootageBakedOrBakeFailureOrFootageMissOrFootageRefusal ended;
   detail::require_returned(lutbake_try_bake_for_footage(&owner->heap, {lent.data(), lent.size()},
                                                         {sizes.data(), sizes.size()}, tolerance,
                                                         {footage.data(), footage.size()}, allowance, &ended));
-  if (ended.kind == lutbake_FootageBakedOrBakeFailureOrFootageFailure_ok) {
+  if (ended.kind == lutbake_FootageBakedOrBakeFailureOrFootageMissOrFootageRefusal_ok) {
     owner->handle = ended.ok.lut;
     return {Table(owner), detail::copy_of(ended.ok.reports), ended.ok.worst_gray};
   }
 
-  if (ended.failed.kind == lutbake_BakeFailureOrFootageFailure_BakeFailure) {
+  if (ended.failed.kind == lutbake_BakeFailureOrFootageMissOrFootageRefusal_BakeFailure) {
     throw std::invalid_argument(detail::message_of(lutbake_try_BakeFailure_message, ended.failed.BakeFailure));
   }
-  const lutbake_FootageFailure &failure = ended.failed.FootageFailure;
-  std::string message = detail::message_of(lutbake_try_FootageFailure_message, failure);
-  if (failure.kind != lutbake_FootageFailure_falls_short) throw std::invalid_argument(message);
-  throw FootageFallsShort(message, failure.falls_short);
+  if (ended.failed.kind == lutbake_BakeFailureOrFootageMissOrFootageRefusal_FootageRefusal) {
+    throw std::invalid_argument(detail::message_of(lutbake_try_FootageRefusal_message, ended.failed.FootageRefusal));
+  }
+  const lutbake_FootageMiss &miss = ended.failed.FootageMiss;
+  throw FootageFallsShort(detail::message_of(lutbake_try_FootageMiss_message, miss), miss);
 }
 
 }  // namespace lutbake
