@@ -1,12 +1,25 @@
-// The frames that a table is baked for, and the check that keeps bad ones out.
+// The frames that a table is baked for, the check that keeps bad ones out, and how many of each
+// one's pixels may be over the tolerance.
 
 import ./frames { Frame, FrameFault }
-import ./reported { has_fault, is_sound }
+import ./reported { has_fault, is_sound, visible_in }
 
-pub const million = 1_000_000
+const million = 1_000_000
 
 // How many visible pixels in each million may be over the tolerance.
-pub type Allowance = Int where 0 <= it <= million
+type Allowance = Int where 0 <= it <= million
+
+// Frames and an allowance that have passed the check. Each frame's `most_over` is worked out just
+// once, since that can read all of it, and a size that falls short often reads little.
+pub type Footage {
+  pub readonly frames: [Frame],
+  pub readonly allowance: Allowance,
+  pub readonly most_over: List<Size>,
+} where most_over.size == frames.size
+  claim @frames.size > 0 and every frame in @frames { is_sound(frame) }
+  claim every i, most in @most_over {
+    most * 1_000_000 <= @allowance * visible_in(@frames[i]) < (most + 1) * 1_000_000
+  }
 
 pub data BadFrame { position: Int, fault: FrameFault }
 
@@ -27,12 +40,15 @@ export fn FootageRefusal.message(self) -> Text {
   }
 }
 
-pub fn check_footage(frames: [Frame], allowance: Int) -> Allowance fails FootageRefusal {
+pub fn Footage.new(frames: [Frame], allowance: Int) -> Footage fails FootageRefusal {
   claim succeeds
     == (frames.size > 0
       and 0 <= allowance <= 1_000_000
       and every frame in frames { is_sound(frame) })
-  claim if succeeds { result == allowance }
+  claim if succeeds {
+    identical(result.frames, frames) and result.allowance == allowance
+  }
+
   claim if fails reason { is_true_refusal(frames, allowance, reason) }
 
   if frames.is_empty() { fail :no_frames }
@@ -41,7 +57,24 @@ pub fn check_footage(frames: [Frame], allowance: Int) -> Allowance fails Footage
     if frame.fault() is some(fault) { fail :bad_frame(BadFrame { position, fault }) }
   }
 
-  per_million
+  most_over = frames.map(frame => allowed_share(frame.visible_count(), per_million))
+  Footage { frames, allowance: per_million, most_over }
+}
+
+// Whether the frame at `position` is within the allowance, if `over` of its pixels are over.
+pub fn Footage.allows(self, position: Size, over: Int) -> Bool {
+  proved require position < @frames.size
+
+  claim result == (over * 1_000_000 <= @allowance * visible_in(@frames[position]))
+
+  over <= @most_over[position]
+}
+
+// Returns how many of this many visible pixels may be over.
+fn allowed_share(visible: Size, allowance: Allowance) -> Size {
+  claim result * 1_000_000 <= allowance * visible < (result + 1) * 1_000_000
+
+  Size(i128(visible) * allowance / million)
 }
 
 // Whether the refusal names something that really is wrong, and of the bad frames, the first.

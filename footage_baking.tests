@@ -277,12 +277,6 @@ test "the table is the very one that a plain bake makes at that size" {
     == bake(stack, [size], 1.0).lut.colors()
 }
 
-test "the allowance is rounded down, and can't overflow" {
-  expect most_over(3840 * 2160, 1000) == 8294
-  expect most_over(999_999, 1) == 0
-  expect most_over(1 << 56, 1_000_000) == 1 << 56
-}
-
 test "bad arguments are refused, and aren't misses" {
   (stack, numbers) = ([bump()], on_the_bump())
   footage = [rgb_frame(numbers)]

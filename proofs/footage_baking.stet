@@ -5,16 +5,15 @@ part of footage_baking
 proof fn judge_by_reports(
   stack: [Table],
   lut: Table,
-  footage: [Frame],
+  footage: Footage,
   tolerance: F64,
-  allowance: Allowance,
   reports: [FrameReport],
 ) {
-  require are_reports(stack, lut, footage, tolerance, reports)
+  require are_reports(stack, lut, footage.frames, tolerance, reports)
 
   claim every i, report in reports {
-    suits_frame(stack, lut, footage[i], tolerance, allowance)
-      == (report.over <= most_over(report.visible, allowance))
+    suits_frame(stack, lut, footage.frames[i], tolerance, footage.allowance)
+      == footage.allows(i, report.over)
   }
 }
 
