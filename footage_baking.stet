@@ -62,18 +62,18 @@ export fn bake_for_footage(
   // It succeeds exactly when an allowed size is good enough, and then no smaller one is.
   claim succeeds
     == (makes_sense and any size in sizes { is_enough(stack, size, frames, tolerance, allowance) })
-  claim if succeeds {
-    sizes.has(result.lut.size) and suits(stack, result.lut, frames, tolerance, allowance)
-  }
-
-  claim if succeeds {
-    is_enough(stack, result.lut.size, frames, tolerance, allowance)
-  }
-
+  claim if succeeds { sizes.has(result.lut.size) }
   claim if succeeds {
     every size in sizes {
       if size < result.lut.size { not is_enough(stack, size, frames, tolerance, allowance) }
     }
+  }
+
+  // The first of these is the caller's promise, about the very table that it gets. The second is
+  // about that table's size, which padding.stet needs in order to set one bake against another.
+  claim if succeeds { suits(stack, result.lut, frames, tolerance, allowance) }
+  claim if succeeds {
+    is_enough(stack, result.lut.size, frames, tolerance, allowance)
   }
 
   // A lone table is never refused or made larger if its own size is allowed.
