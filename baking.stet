@@ -2,11 +2,11 @@
 
 part proofs/baking
 
-import ./comparing { Comparison, comparison_at, is_genuine, keeps_look, worst_color }
 import ./interpolation { map_color }
-import ./rgb { Rgb }
+import ./rgb { Comparison, Rgb }
 import ./stacks { flatten, has_neutral_grays, is_flattened }
 import ./tables { Table, TableSize }
+import ./worst_colors { comparison_at, is_genuine, keeps_look, worst_color }
 
 // A table that's within the tolerance, and the checked color on which it does worst.
 pub data Baked { lut: Table, worst: Comparison }

@@ -3,16 +3,16 @@
 part proofs/footage_baking
 
 import ./baking { BakeFailure, check_stack_and_tolerance, largest_of }
-import ./comparing { Comparison, is_worst_gray, worst_of_grays }
 import ./footage { Footage, FootageRefusal, is_true_refusal }
 import ./frames { Frame, FrameReport, scan }
 import ./interpolation { map_color }
 import ./least_tolerance { least_for_footage }
-import ./reported { are_reports, has_none_over, is_report, is_sound, pixels_in }
-import ./reported { pixels_over, suits, suits_frame }
-import ./rgb { Rgb }
+import ./reported { are_reports, has_none_over, is_report, is_sound, pixels_in, pixels_over, suits }
+import ./reported { suits_frame }
+import ./rgb { Comparison, Rgb }
 import ./stacks { flatten, has_neutral_grays, is_flattened }
 import ./tables { Table, TableSize }
+import ./worst_colors { is_worst_gray, worst_of_grays }
 
 // A table that's good enough, with a report for each frame and the gray on which it does worst.
 pub data FootageBaked { lut: Table, reports: List<FrameReport>, worst_gray: Comparison }

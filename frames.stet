@@ -4,12 +4,11 @@ part proofs/frames
 
 import ./alpha { map_premultiplied }
 import ./baking { BakeFailure, check_stack_and_tolerance }
-import ./comparing { Comparison }
 import ./interpolation { map_colors }
 import ./pixels { Layout }
-import ./reported { are_differences, at_pixel, has_fault, is_report, is_sound, pixels_in }
-import ./reported { is_visible, pixels_over, visible_in }
-import ./rgb { Rgb, difference }
+import ./reported { are_differences, at_pixel, has_fault, is_report, is_sound, is_visible }
+import ./reported { pixels_in, pixels_over, visible_in }
+import ./rgb { Comparison, Rgb, difference }
 import ./stacks { map_through }
 import ./tables { Table }
 

@@ -2,11 +2,12 @@
 
 part proofs/least_tolerance
 
-import ./comparing { Comparison, is_worst_gray }
 import ./footage { Footage }
 import ./frames { Frame, FrameReport, scan }
 import ./reported { are_reports, pixels_over, suits, suits_frame }
+import ./rgb { Comparison }
 import ./tables { Table }
+import ./worst_colors { is_worst_gray }
 
 // Returns the least tolerance that would do, given the reports and the worst gray at `tolerance`.
 pub fn least_for_footage(

@@ -2,13 +2,13 @@
 // reads a pixel as the claims on `apply` do, and shares no counting with frames.stet or
 // footage_baking.stet.
 
-import ./comparing { Comparison, keeps_grays }
 import ./frames { Frame, FrameFault, FrameReport }
 import ./pixels { Layout, alpha_at, applied, pixel }
 import ./premultiplied { is_clear }
-import ./rgb { Rgb, difference }
+import ./rgb { Comparison, Rgb, difference }
 import ./stacks { through }
 import ./tables { Table }
+import ./worst_colors { keeps_grays }
 
 spec fn width_of(frame: Frame) -> Int {
   if frame.layout is :rgb { 3 } else { 4 }

@@ -28,3 +28,6 @@ pub inline fn difference(a: Rgb, b: Rgb) -> F64 {
 
   max(max((F64(a.r) - b.r).abs(), (F64(a.g) - b.g).abs()), (F64(a.b) - b.b).abs())
 }
+
+// What the stack and the single table each make of one color, and the most that a channel differs.
+pub data Comparison { color: Rgb, from_stack: Rgb, from_table: Rgb, difference: F64 }

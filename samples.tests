@@ -1,10 +1,9 @@
 // Tables, colors and frames for the tests, and plain models of interpolation and of comparing.
 
 import random
-import ./comparing { Comparison }
 import ./frames { Frame, FrameReport }
 import ./pixels { Layout, apply }
-import ./rgb { Rgb }
+import ./rgb { Comparison, Rgb }
 import ./tables { Table }
 
 pub type SmallSize = Int where 2 <= it <= 7

@@ -1,16 +1,13 @@
 // Finds the color on which one table strays furthest from a stack.
 
-part proofs/comparing
+part proofs/worst_colors
 
 import ./checked { is_12_bit_gray, is_checked }
 import ./color_sets { ColorSet }
 import ./interpolation { map_color, map_colors }
-import ./rgb { Rgb, difference }
+import ./rgb { Comparison, Rgb, difference }
 import ./stacks { map_through, through }
 import ./tables { Table, TableSize }
-
-// What the stack and the single table each make of one color, and the most that a channel differs.
-pub data Comparison { color: Rgb, from_stack: Rgb, from_table: Rgb, difference: F64 }
 
 // Returns the colors on which a table of this size is checked:
 // - Scattered ones, so that a coarse table doesn't pass for lack of places to look.

@@ -1,6 +1,6 @@
 // The proof that the sets which the code counts through hold just the checked colors.
 
-part of comparing
+part of worst_colors
 
 proof fn member_is_genuine(stack: [Table], lut: Table, set: ColorSet, found: Comparison) {
   require checked_colors(stack, lut.size).has(set), is_from(stack, lut, set, found)
