@@ -3,8 +3,8 @@
 part proofs/footage_baking
 
 import ./baking { BakeFailure, check_stack_and_tolerance, largest_of }
+import ./comparing { Frame, FrameReport, scan }
 import ./footage { Footage, FootageRefusal, is_true_refusal }
-import ./frames { Frame, FrameReport, scan }
 import ./interpolation { map_color }
 import ./least_tolerance { least_for_footage }
 import ./reported { are_reports, has_none_over, is_report, is_sound, pixels_in, pixels_over, suits }

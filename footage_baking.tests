@@ -1,7 +1,7 @@
 import random
 import ./baking { bake }
+import ./comparing { compare }
 import ./footage { BadFrame }
-import ./frames { compare }
 import ./pixels { Layout }
 import ./rgb as measuring { Rgb }
 import ./samples { bump, gray, model_comparisons, model_report, on_the_bump, random_color }

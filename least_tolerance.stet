@@ -2,8 +2,8 @@
 
 part proofs/least_tolerance
 
+import ./comparing { Frame, FrameReport, scan }
 import ./footage { Footage }
-import ./frames { Frame, FrameReport, scan }
 import ./reported { are_reports, pixels_over, suits, suits_frame }
 import ./rgb { Comparison }
 import ./tables { Table }

@@ -6,8 +6,8 @@
 must not panic
 
 import ./baking
+import ./comparing
 import ./footage_baking
-import ./frames
 import ./padding
 import ./pixels
 import ./tables

@@ -2,8 +2,8 @@
 
 part proofs/padding
 
+import ./comparing { Frame }
 import ./footage_baking { FootageMiss, bake_for_footage, is_enough }
-import ./frames { Frame }
 import ./pixels { Layout, alpha_at, applied, pixel }
 import ./premultiplied { is_clear }
 import ./reported { applied_in_turn, at_pixel, is_sound, is_visible, pixels_in, suits, suits_frame }

@@ -1,8 +1,8 @@
 // What a frame's report has to say, and when a table suits some footage. Only claims use this. It
-// reads a pixel as the claims on `apply` do, and shares no counting with frames.stet or
+// reads a pixel as the claims on `apply` do, and shares no counting with comparing.stet or
 // footage_baking.stet.
 
-import ./frames { Frame, FrameFault, FrameReport }
+import ./comparing { Frame, FrameFault, FrameReport }
 import ./pixels { Layout, alpha_at, applied, pixel }
 import ./premultiplied { is_clear }
 import ./rgb { Comparison, Rgb, difference }

@@ -1,7 +1,7 @@
 // Tables, colors and frames for the tests, and plain models of interpolation and of comparing.
 
 import random
-import ./frames { Frame, FrameReport }
+import ./comparing { Frame, FrameReport }
 import ./pixels { Layout, apply }
 import ./rgb { Comparison, Rgb }
 import ./tables { Table }

@@ -1,6 +1,6 @@
 // Compares a single table with a stack on the pixels of one frame.
 
-part proofs/frames
+part proofs/comparing
 
 import ./alpha { map_premultiplied }
 import ./baking { BakeFailure, check_stack_and_tolerance }

@@ -1,6 +1,6 @@
 // What a scan knows partway through a frame.
 
-part of frames
+part of comparing
 
 // How many of the pixels before `end` are over.
 spec fn over_before(stack: [Table], lut: Table, frame: Frame, tolerance: F64, end: Int) -> Int {
