@@ -4,19 +4,13 @@ part proofs/comparing
 
 import ./alpha { map_premultiplied }
 import ./baking { BakeFailure, check_stack_and_tolerance }
+import ./frames { Frame, FrameFault }
+import ./frames_spec { has_fault, is_sound, pixels_in, visible_before }
 import ./interpolation { map_colors }
-import ./pixels { Layout }
-import ./reported { are_differences, at_pixel, has_fault, is_report, is_sound, is_visible }
-import ./reported { pixels_in, pixels_over, visible_in }
+import ./reported { are_differences, at_pixel, is_report, pixels_over }
 import ./rgb { Comparison, Rgb, difference }
 import ./stacks { map_through }
 import ./tables { Table }
-
-// The tool's interleaved pixels, which are read where they lie.
-pub data Frame { numbers: [F32], layout: Layout }
-
-// Why a frame was refused. It has extra numbers if it ends partway through a pixel.
-pub type FrameFault = empty | extra_numbers(Int)
 
 // How many pixels a frame has, how many are visible, how many are over the tolerance, and the first
 // that differs most. Every pixel is visible but a clear, premultiplied one.
@@ -30,20 +24,6 @@ pub data FrameReport {
 
 // A report, and each pixel's difference in order. That list is empty unless it was asked for.
 pub data Compared { report: FrameReport, differences: List<F64> }
-
-FrameFault is Shown {
-  fn text(self) -> Text { @message() }
-}
-
-// Returns the reason as a sentence for the colorist.
-export fn FrameFault.message(self) -> Text { "the frame {@description()}" }
-
-pub fn FrameFault.description(self) -> Str {
-  match self {
-    :empty => "is empty"
-    :extra_numbers(_) => "ends partway through a pixel"
-  }
-}
 
 // Reports how far `lut` is from the stack on a frame. A pixel is over if any of its channels is
 // more than `tolerance` from what the stack gives.
@@ -70,49 +50,6 @@ export fn compare(
   check_stack_and_tolerance(stack, tolerance)
   if frame.fault() is some(fault) { fail fault }
   scan(stack, lut, frame, tolerance, give_up_over: frame.pixel_count(), with_differences)
-}
-
-fn Frame.width(self) -> Size {
-  match @layout {
-    :rgb => 3
-    :rgba | :premultiplied => 4
-  }
-}
-
-pub fn Frame.pixel_count(self) -> Size { @numbers.size / @width() }
-
-pub fn Frame.fault(self) -> FrameFault? {
-  if @numbers.is_empty() { return :empty }
-  extra = @numbers.size % @width()
-  if extra > 0 { :extra_numbers(extra) } else { none }
-}
-
-inline fn Frame.color(self, position: Size) -> Rgb {
-  proved require position < @pixel_count()
-
-  at = position * @width()
-  Rgb { r: @numbers[at], g: @numbers[at + 1], b: @numbers[at + 2] }
-}
-
-pub fn Frame.visible_count(self) -> Size {
-  claim result == visible_in(self)
-
-  @visible_between(0, @pixel_count())
-}
-
-// Returns how many of the pixels from `start` up to `end` aren't clear.
-fn Frame.visible_between(self, start: Size, end: Size) -> Size {
-  proved require start <= end <= @pixel_count()
-
-  claim result == visible_before(self, end) - visible_before(self, start)
-
-  if @layout is not :premultiplied { return end - start }
-  var visible: Size = 0
-  for position in start..end {
-    if @numbers[position * 4 + 3] > 0.0 { visible += 1 }
-  }
-
-  visible
 }
 
 // This many pixels are compared at a time, so that they stay in the processor's nearest cache.
@@ -214,7 +151,7 @@ fn map_both_ways(
   var from_table = copy from_stack
   if frame.layout is :premultiplied {
     // Each table divides and multiplies for itself, so the rounding is that of applying them.
-    alphas = List.filled_by(count, i => frame.numbers[(start + i) * 4 + 3])
+    alphas = List.filled_by(count, i => frame.alpha(start + i))
     for done, step in stack {
       invariant from_stack.size == count and every i, color in from_stack {
         identical(

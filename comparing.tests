@@ -1,7 +1,8 @@
 import random
-import ./samples { SmallSize, bump, model_comparisons, model_report, on_the_bump, random_pixels }
-import ./samples { faintly_on_the_bump, negative, premultiplied_frame, squared }
-import ./samples { model_visible, random_table, rgb, rgb_frame, table_of }
+import ./frames { Layout, PartialPixel }
+import ./samples { SmallSize, bump, faintly_on_the_bump, model_comparisons, model_report }
+import ./samples { model_visible, negative, on_the_bump, premultiplied_frame, random_pixels }
+import ./samples { random_table, rgb, rgb_frame, squared, table_of }
 
 fn identity() -> Table { table_of(2, color => color) }
 
@@ -130,17 +131,21 @@ test "bad arguments are refused" {
   (stack, lut, numbers) = ([bump()], identity(), on_the_bump())
   expect compare([], lut, rgb_frame(numbers), 0.1, false) fails BakeFailure.empty_stack
   expect compare(stack, lut, rgb_frame([]), 0.1, false) fails FrameFault.empty
-  expect compare(stack, lut, rgb_frame(numbers[..2]), 0.1, false) fails FrameFault.extra_numbers(2)
+  expect compare(stack, lut, rgb_frame(numbers[..2]), 0.1, false) fails FrameFault.partial_pixel(
+    PartialPixel { extra_numbers: 2 }
+  )
   expect compare(
     stack,
     lut,
     Frame { numbers: numbers[..9], layout: :rgba },
     0.1,
     false,
-  ) fails FrameFault.extra_numbers(1)
+  ) fails FrameFault.partial_pixel(PartialPixel { extra_numbers: 1 })
 
   cut_short = premultiplied_frame(numbers[..6])
-  expect compare(stack, lut, cut_short, 0.1, false) fails FrameFault.extra_numbers(2)
+  expect compare(stack, lut, cut_short, 0.1, false) fails FrameFault.partial_pixel(PartialPixel {
+    extra_numbers: 2,
+  })
 
   for tolerance in [-1e-9, F64.nan()] {
     expect compare(stack, lut, rgb_frame(numbers), tolerance, false) fails :bad_tolerance(_)
@@ -150,9 +155,4 @@ test "bad arguments are refused" {
 test "a comparison with several bad arguments is refused for the first" {
   expect compare([], identity(), rgb_frame([]), -1.0, false) fails :empty_stack
   expect compare([bump()], identity(), rgb_frame([]), -1.0, false) fails :bad_tolerance(_)
-}
-
-test FrameFault.message {
-  :empty            => "the frame is empty"
-  :extra_numbers(1) => "the frame ends partway through a pixel"
 }

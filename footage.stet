@@ -1,8 +1,8 @@
 // The frames that a table is baked for, the check that keeps bad ones out, and how many of each
 // one's pixels may be over the tolerance.
 
-import ./comparing { Frame, FrameFault }
-import ./reported { has_fault, is_sound, visible_in }
+import ./frames { Frame, FrameFault }
+import ./frames_spec { has_fault, is_sound, visible_in }
 
 const million = 1_000_000
 

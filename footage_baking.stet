@@ -3,12 +3,13 @@
 part proofs/footage_baking
 
 import ./baking { BakeFailure, check_stack_and_tolerance, largest_of }
-import ./comparing { Frame, FrameReport, scan }
+import ./comparing { FrameReport, scan }
 import ./footage { Footage, FootageRefusal, is_true_refusal }
+import ./frames { Frame }
+import ./frames_spec { is_sound, pixels_in }
 import ./interpolation { map_color }
 import ./least_tolerance { least_for_footage }
-import ./reported { are_reports, has_none_over, is_report, is_sound, pixels_in, pixels_over, suits }
-import ./reported { suits_frame }
+import ./reported { are_reports, has_none_over, is_report, pixels_over, suits, suits_frame }
 import ./rgb { Comparison, Rgb }
 import ./stacks { flatten, has_neutral_grays, is_flattened }
 import ./tables { Table, TableSize }

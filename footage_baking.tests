@@ -2,11 +2,11 @@ import random
 import ./baking { bake }
 import ./comparing { compare }
 import ./footage { BadFrame }
-import ./pixels { Layout }
+import ./frames { Layout, PartialPixel }
 import ./rgb as measuring { Rgb }
-import ./samples { bump, gray, model_comparisons, model_report, on_the_bump, random_color }
-import ./samples { faintly_on_the_bump, premultiplied_frame, random_pixels, rgb_frame, squared }
-import ./samples { model_visible, random_table, rgb, table_of }
+import ./samples { bump, faintly_on_the_bump, gray, model_comparisons, model_report, model_visible }
+import ./samples { on_the_bump, premultiplied_frame, random_color, random_pixels, random_table }
+import ./samples { rgb, rgb_frame, squared, table_of }
 
 fn black(pixels: Size) -> List<F32> { List.filled(3 * pixels, F32(0)) }
 
@@ -294,7 +294,7 @@ test "bad arguments are refused, and aren't misses" {
   several = [rgb_frame(numbers), rgb_frame(numbers[..7]), rgb_frame([])]
   expect bake_for_footage(stack, [2], 0.1, several, 0) fails FootageRefusal.bad_frame(BadFrame {
     position: 1,
-    fault: :extra_numbers(1),
+    fault: :partial_pixel(PartialPixel { extra_numbers: 1 }),
   })
 
   expect bake_for_footage(stack, [2], 0.1, several[2..], 0) fails FootageRefusal.bad_frame(
@@ -304,7 +304,7 @@ test "bad arguments are refused, and aren't misses" {
   cut_short = [premultiplied_frame(numbers[..6])]
   expect bake_for_footage(stack, [2], 0.1, cut_short, 0) fails FootageRefusal.bad_frame(BadFrame {
     position: 0,
-    fault: :extra_numbers(2),
+    fault: :partial_pixel(PartialPixel { extra_numbers: 2 }),
   })
 }
 

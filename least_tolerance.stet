@@ -2,8 +2,9 @@
 
 part proofs/least_tolerance
 
-import ./comparing { Frame, FrameReport, scan }
+import ./comparing { FrameReport, scan }
 import ./footage { Footage }
+import ./frames { Frame }
 import ./reported { are_reports, pixels_over, suits, suits_frame }
 import ./rgb { Comparison }
 import ./tables { Table }

@@ -2,11 +2,12 @@
 
 part proofs/padding
 
-import ./comparing { Frame }
 import ./footage_baking { FootageMiss, bake_for_footage, is_enough }
-import ./pixels { Layout, alpha_at, applied, pixel }
+import ./frames { Frame }
+import ./frames_spec { alpha_at, is_sound, is_visible, pixel, pixels_in }
+import ./pixels { applied }
 import ./premultiplied { is_clear }
-import ./reported { applied_in_turn, at_pixel, is_sound, is_visible, pixels_in, suits, suits_frame }
+import ./reported { applied_in_turn, at_pixel, suits, suits_frame }
 import ./rgb { Rgb, difference }
 import ./tables { Table }
 

@@ -1,17 +1,12 @@
 // Applies a table to the tool's pixels.
 
 import ./alpha { map_premultiplied }
+import ./frames { Frame, Layout, PartialPixel, put_color }
+import ./frames_spec { alpha_at, pixel }
 import ./interpolation { map_color, map_colors }
 import ./premultiplied { with_alpha }
 import ./rgb { Rgb }
 import ./tables { Table }
-
-// The channels of each pixel, in order. `premultiplied` has those of `rgba`, but its color has
-// already been multiplied by its alpha.
-pub type Layout = rgb | rgba | premultiplied
-
-// The numbers ran out partway through a pixel.
-pub data PartialPixel { extra_numbers: Int }
 
 // This many pixels are mapped at a time, so that they stay in the processor's nearest cache.
 const batch_size = 256
@@ -34,9 +29,11 @@ export fn apply(lut: Table, edit numbers: [F32], layout: Layout) fails PartialPi
     }
   }
 
+  // Each layout gets its own copy of the loop, since that's faster when the width is a constant.
   match layout {
-    :rgb => apply_interleaved<3>(lut, edit numbers, layout)
-    :rgba | :premultiplied => apply_interleaved<4>(lut, edit numbers, layout)
+    :rgb => apply_in_batches(lut, edit numbers, :rgb)
+    :rgba => apply_in_batches(lut, edit numbers, :rgba)
+    :premultiplied => apply_in_batches(lut, edit numbers, :premultiplied)
   }
 }
 
@@ -70,18 +67,8 @@ pub spec fn applied(lut: Table, layout: Layout, color: Rgb, alpha: F32) -> Rgb {
   if layout is :premultiplied { with_alpha(lut, color, alpha) } else { map_color(lut, color) }
 }
 
-pub spec fn alpha_at(numbers: [F32], at: Int) -> F32 { numbers.get(at + 3) else 0.0 }
-
-pub spec fn pixel(numbers: [F32], at: Int) -> Rgb {
-  Rgb {
-    r: numbers.get(at) else 0.0,
-    g: numbers.get(at + 1) else 0.0,
-    b: numbers.get(at + 2) else 0.0,
-  }
-}
-
-fn apply_interleaved<width>(lut: Table, edit numbers: [F32], layout: Layout) {
-  proved require width == if layout is :rgb { 3 } else { 4 }
+inline fn apply_in_batches(lut: Table, edit numbers: [F32], layout: Layout) {
+  spec width = if layout is :rgb { 3 } else { 4 }
 
   claim fails == (numbers.size % width != 0)
   claim if fails { identical(numbers, old numbers) }
@@ -89,21 +76,19 @@ fn apply_interleaved<width>(lut: Table, edit numbers: [F32], layout: Layout) {
     is_applied(lut, old numbers, numbers, layout, width, numbers.size / width)
   }
 
-  if numbers.size % width != 0 { fail PartialPixel { extra_numbers: numbers.size % width } }
+  if (Frame { numbers, layout }).partial_pixel() is some(partial) { fail partial }
 
   var batch = [Rgb { r: 0.0, g: 0.0, b: 0.0 }; batch_size]
   var done: Size = 0
-  total = numbers.size / width
+  total = Frame { numbers, layout }.pixel_count()
   while done < total {
     count = min(batch_size, total - done)
-    for i in 0..count {
-      at = (done + i) * width
-      batch[i] = Rgb { r: numbers[at], g: numbers[at + 1], b: numbers[at + 2] }
-    }
+    frame = Frame { numbers, layout }
+    for i in 0..count { batch[i] = frame.color(done + i) }
 
     if layout is :premultiplied {
       var alphas = [F32(0); batch_size]
-      for i in 0..count { alphas[i] = numbers[(done + i) * width + 3] }
+      for i in 0..count { alphas[i] = frame.alpha(done + i) }
       map_premultiplied(lut, edit batch[..count], alphas[..count])
     } else {
       map_colors(lut, edit batch[..count])
@@ -112,8 +97,7 @@ fn apply_interleaved<width>(lut: Table, edit numbers: [F32], layout: Layout) {
     for i in 0..count {
       invariant is_applied(lut, old numbers, numbers, layout, width, done + i)
 
-      at = (done + i) * width
-      (numbers[at], numbers[at + 1], numbers[at + 2]) = (batch[i].r, batch[i].g, batch[i].b)
+      put_color(edit numbers, layout, done + i, batch[i])
     }
 
     done += count

@@ -2,40 +2,14 @@
 // reads a pixel as the claims on `apply` do, and shares no counting with comparing.stet or
 // footage_baking.stet.
 
-import ./comparing { Frame, FrameFault, FrameReport }
-import ./pixels { Layout, alpha_at, applied, pixel }
-import ./premultiplied { is_clear }
+import ./comparing { FrameReport }
+import ./frames { Frame, Layout }
+import ./frames_spec { alpha_at, pixel, pixels_in, visible_in, width_of }
+import ./pixels { applied }
 import ./rgb { Comparison, Rgb, difference }
 import ./stacks { through }
 import ./tables { Table }
 import ./worst_colors { keeps_grays }
-
-spec fn width_of(frame: Frame) -> Int {
-  if frame.layout is :rgb { 3 } else { 4 }
-}
-
-pub spec fn pixels_in(frame: Frame) -> Int { frame.numbers.size / width_of(frame) }
-
-// Only a premultiplied pixel can be clear.
-pub spec fn is_visible(frame: Frame, position: Int) -> Bool {
-  frame.layout is not :premultiplied or not is_clear(alpha_at(frame.numbers, position * 4))
-}
-
-pub spec fn visible_in(frame: Frame) -> Int {
-  range_list(0, pixels_in(frame)).count(i => is_visible(frame, i))
-}
-
-pub spec fn is_sound(frame: Frame) -> Bool {
-  frame.numbers.size > 0 and frame.numbers.size % width_of(frame) == 0
-}
-
-// Whether the frame really has this fault.
-pub spec fn has_fault(frame: Frame, fault: FrameFault) -> Bool {
-  match fault {
-    :empty => frame.numbers.size == 0
-    :extra_numbers(count) => count > 0 and count == frame.numbers.size % width_of(frame)
-  }
-}
 
 // The color that a pixel has once each table has been applied to it in turn.
 pub spec fn applied_in_turn(stack: [Table], layout: Layout, color: Rgb, alpha: F32) -> Rgb {

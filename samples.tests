@@ -1,8 +1,9 @@
 // Tables, colors and frames for the tests, and plain models of interpolation and of comparing.
 
 import random
-import ./comparing { Frame, FrameReport }
-import ./pixels { Layout, apply }
+import ./comparing { FrameReport }
+import ./frames { Frame, Layout }
+import ./pixels { apply }
 import ./rgb { Comparison, Rgb }
 import ./tables { Table }
 

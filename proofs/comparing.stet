@@ -7,11 +7,6 @@ spec fn over_before(stack: [Table], lut: Table, frame: Frame, tolerance: F64, en
   range_list(0, end).count(i => at_pixel(stack, lut, frame, i).difference > tolerance)
 }
 
-// How many of the pixels before `end` are visible.
-spec fn visible_before(frame: Frame, end: Int) -> Int {
-  range_list(0, end).count(i => is_visible(frame, i))
-}
-
 // Whether `position` is the first of the worst pixels before `end`, and differs by `most`.
 spec fn is_worst_before(
   stack: [Table],
