@@ -2,14 +2,13 @@
 
 part proofs/comparing
 
-import ./alpha { map_premultiplied }
 import ./baking { BakeFailure, check_stack_and_tolerance }
 import ./frames { Frame, FrameFault }
-import ./frames_spec { has_fault, is_sound, pixels_in, visible_before }
-import ./interpolation { map_colors }
-import ./reported { are_differences, at_pixel, is_report, pixels_over }
+import ./frames_spec { alpha_at, has_fault, is_sound, pixels_in, visible_before, width_of }
+import ./interpolation { batch_size }
+import ./pixels { map_batch }
+import ./reported { applied_in_turn, are_differences, at_pixel, is_report, pixels_over }
 import ./rgb { Comparison, Rgb, difference }
-import ./stacks { map_through }
 import ./tables { Table }
 
 // How many pixels a frame has, how many are visible, how many are over the tolerance, and the first
@@ -51,9 +50,6 @@ export fn compare(
   if frame.fault() is some(fault) { fail fault }
   scan(stack, lut, frame, tolerance, give_up_over: frame.pixel_count(), with_differences)
 }
-
-// This many pixels are compared at a time, so that they stay in the processor's nearest cache.
-const batch_size = 256
 
 // Compares a frame that has been checked. To save time, it may stop once more than `give_up_over`
 // pixels are over, and then only that much of its answer is true.
@@ -139,7 +135,7 @@ fn map_both_ways(
   start: Size,
   count: Size,
 ) -> (List<Rgb>, List<Rgb>) {
-  proved require start + count <= pixels_in(frame)
+  proved require count <= batch_size, start + count <= pixels_in(frame)
 
   claim result.0.size == count and result.1.size == count
   claim every i in 0..count {
@@ -149,25 +145,18 @@ fn map_both_ways(
 
   var from_stack = List.filled_by(count, i => frame.color(start + i))
   var from_table = copy from_stack
-  if frame.layout is :premultiplied {
-    // Each table divides and multiplies for itself, so the rounding is that of applying them.
-    alphas = List.filled_by(count, i => frame.alpha(start + i))
-    for done, step in stack {
-      invariant from_stack.size == count and every i, color in from_stack {
-        identical(
-          color,
-          reported.applied_in_turn(stack[..done], frame.layout, from_table[i], alphas[i]),
-        )
-      }
+  multipliers = frame.multipliers(start, count)
 
-      map_premultiplied(step, edit from_stack, alphas)
+  // The tables are taken one at a time, so the rounding is that of applying them.
+  for done, step in stack {
+    invariant from_stack.size == count and every i, color in from_stack {
+      alpha = alpha_at(frame.numbers, (start + i) * width_of(frame))
+      identical(color, applied_in_turn(stack[..done], frame.layout, from_table[i], alpha))
     }
 
-    map_premultiplied(lut, edit from_table, alphas)
-  } else {
-    map_through(stack, edit from_stack)
-    map_colors(lut, edit from_table)
+    map_batch(step, edit from_stack, multipliers)
   }
 
+  map_batch(lut, edit from_table, multipliers)
   (from_stack, from_table)
 }

@@ -1,6 +1,7 @@
 // How the tool's pixels lie in a buffer. No other code indexes one.
 
 import ./frames_spec { visible_before, visible_in }
+import ./interpolation { batch_size }
 import ./rgb { Rgb }
 
 // The channels of each pixel, in order. `premultiplied` has those of `rgba`, but its color has
@@ -57,10 +58,20 @@ pub inline fn Frame.color(self, position: Size) -> Rgb {
   Rgb { r: @numbers[at], g: @numbers[at + 1], b: @numbers[at + 2] }
 }
 
-pub inline fn Frame.alpha(self, position: Size) -> F32 {
+inline fn Frame.alpha(self, position: Size) -> F32 {
   proved require @layout is :premultiplied, position < @pixel_count()
 
   @numbers[position * @layout.width + alpha_offset]
+}
+
+// Returns the alphas that the colors of `count` pixels have been multiplied by, if they have been.
+pub inline fn Frame.multipliers(self, start: Size, count: Size) -> [F32; batch_size]? {
+  proved require count <= batch_size, start + count <= @pixel_count()
+
+  if @layout is not :premultiplied { return none }
+  var alphas = [F32(0); batch_size]
+  for i in 0..count { alphas[i] = @alpha(start + i) }
+  alphas
 }
 
 // Replaces one pixel's color, and leaves any alpha alone.

@@ -28,6 +28,9 @@ export fn map_color(lut: Table, color: Rgb) -> Rgb {
   blend(lut, tetrahedron_around(color, lut.size))
 }
 
+// Callers map this many colors at a time, so that they stay in the processor's nearest cache.
+pub const batch_size = 256
+
 const lanes = 8
 
 // Maps each of the colors in place, exactly as `map_color` would. It finds several colors'

@@ -3,13 +3,10 @@
 import ./alpha { map_premultiplied }
 import ./frames { Frame, Layout, PartialPixel, put_color }
 import ./frames_spec { alpha_at, pixel }
-import ./interpolation { map_color, map_colors }
+import ./interpolation { batch_size, map_color, map_colors }
 import ./premultiplied { with_alpha }
 import ./rgb { Rgb }
 import ./tables { Table }
-
-// This many pixels are mapped at a time, so that they stay in the processor's nearest cache.
-const batch_size = 256
 
 // Maps interleaved pixels in place, as `map_color` would, and leaves any alpha alone. A
 // premultiplied color is divided by its alpha first, and multiplied by it afterward.
@@ -85,14 +82,7 @@ inline fn apply_in_batches(lut: Table, edit numbers: [F32], layout: Layout) {
     count = min(batch_size, total - done)
     frame = Frame { numbers, layout }
     for i in 0..count { batch[i] = frame.color(done + i) }
-
-    if layout is :premultiplied {
-      var alphas = [F32(0); batch_size]
-      for i in 0..count { alphas[i] = frame.alpha(done + i) }
-      map_premultiplied(lut, edit batch[..count], alphas[..count])
-    } else {
-      map_colors(lut, edit batch[..count])
-    }
+    map_batch(lut, edit batch[..count], frame.multipliers(done, count))
 
     for i in 0..count {
       invariant is_applied(lut, old numbers, numbers, layout, width, done + i)
@@ -101,5 +91,16 @@ inline fn apply_in_batches(lut: Table, edit numbers: [F32], layout: Layout) {
     }
 
     done += count
+  }
+}
+
+// Maps the colors of some pixels in place, given their frame's `multipliers`.
+pub inline fn map_batch(lut: Table, edit colors: [Rgb], multipliers: [F32; batch_size]?) {
+  proved require colors.size <= batch_size
+
+  if multipliers is some(alphas) {
+    map_premultiplied(lut, edit colors, alphas[..colors.size])
+  } else {
+    map_colors(lut, edit colors)
   }
 }

@@ -4,7 +4,7 @@ part proofs/worst_colors
 
 import ./checked { is_12_bit_gray, is_checked }
 import ./color_sets { ColorSet }
-import ./interpolation { map_color, map_colors }
+import ./interpolation { batch_size, map_color, map_colors }
 import ./rgb { Comparison, Rgb, difference }
 import ./stacks { map_through, through }
 import ./tables { Table, TableSize }
@@ -80,9 +80,6 @@ pub spec fn is_genuine(stack: [Table], lut: Table, found: Comparison) -> Bool {
 spec fn is_from(stack: [Table], lut: Table, set: ColorSet, found: Comparison) -> Bool {
   any i in 0..set.count() { identical(found, comparison_at(stack, lut, set.color(i))) }
 }
-
-// This many colors are compared at a time, so that they stay in the processor's nearest cache.
-const batch_size = 256
 
 // Returns the checked color with the largest difference. To save time, it may instead return any
 // whose difference is over `give_up_over`.

@@ -200,6 +200,7 @@ class Table {
   // The library reads a stack's handles side by side. These only lend them, so they aren't dropped.
   static std::vector<lutbake_Table> lend(const std::vector<Table> &stack) {
     std::vector<lutbake_Table> lent;
+    lent.reserve(stack.size());
     for (const Table &table : stack) lent.push_back(*table.handle());
     return lent;
   }
