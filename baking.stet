@@ -3,6 +3,7 @@
 part proofs/baking
 
 import ./interpolation { map_color }
+import ./refusals { Refusal, check_stack_and_tolerance, is_wrong, largest_of }
 import ./rgb { Comparison, Rgb }
 import ./stacks { flatten, has_neutral_grays, is_flattened }
 import ./tables { Table, TableSize }
@@ -14,36 +15,20 @@ pub data Baked { lut: Table, worst: Comparison }
 // The largest allowed size, which wasn't good enough, and the checked color on which it does worst.
 pub data Miss { size: TableSize, worst: Comparison }
 
-// Why there's no table. Only `no_size_is_enough` says anything about the look.
-pub type BakeFailure =
-  | empty_stack
-  | no_sizes
-  | bad_size(Int)
-  | bad_tolerance(F64)
-  | no_size_is_enough(Miss)
-
-BakeFailure is Shown {
+Miss is Shown {
   fn text(self) -> Text { @message() }
 }
 
-// Returns the reason as a sentence for the colorist.
-export fn BakeFailure.message(self) -> Text {
-  match self {
-    :empty_stack => "the stack has no tables"
-    :no_sizes => "no sizes are allowed"
-    :bad_size(size) => tables.Damage.bad_size(size).message()
-    :bad_tolerance(tolerance) => "the tolerance has to be 0 or more, not {tolerance}"
-    :no_size_is_enough(Miss { size, worst }) => {
-      (color, off_by) = (worst.color, worst.difference)
-      "no allowed size is good enough: at size {size}, the color {color} is off by {off_by}"
-    }
-  }
+// Returns the miss as a sentence for the colorist.
+export fn Miss.message(self) -> Text {
+  (color, off_by) = (@worst.color, @worst.difference)
+  "no allowed size is good enough: at size {@size}, the color {color} is off by {off_by}"
 }
 
 // Returns the smallest table, of the allowed `sizes`, on which no channel of any checked color is
 // more than `tolerance` from what the stack gives. The stack's first table applies first, and the
 // sizes may be in any order.
-export fn bake(stack: [Table], sizes: [Int], tolerance: F64) -> Baked fails BakeFailure {
+export fn bake(stack: [Table], sizes: [Int], tolerance: F64) -> Baked fails Refusal | Miss {
   spec makes_sense = stack.size > 0
     and tolerance >= 0.0
     and sizes.size > 0
@@ -76,7 +61,7 @@ export fn bake(stack: [Table], sizes: [Int], tolerance: F64) -> Baked fails Bake
 
   // The color that it reports is the worst.
   claim if succeeds { is_worst(stack, result.lut, result.worst) }
-  claim if fails :no_size_is_enough(miss) {
+  claim if fails Miss(miss) {
     stack.size > 0
       and sizes.max() == miss.size
       and miss.worst.difference > tolerance
@@ -84,13 +69,10 @@ export fn bake(stack: [Table], sizes: [Int], tolerance: F64) -> Baked fails Bake
   }
 
   // A bad argument is always refused, and never reported as a miss.
-  claim makes_sense == (succeeds or fails :no_size_is_enough(_))
+  claim makes_sense == (succeeds or fails Miss(_))
 
   // A refusal names an argument that really is wrong.
-  claim if fails :empty_stack { stack.size == 0 }
-  claim if fails :no_sizes { sizes.size == 0 }
-  claim if fails :bad_size(size) { sizes.has(size) and not (2 <= size <= 256) }
-  claim if fails :bad_tolerance(named) { identical(named, tolerance) and not (tolerance >= 0.0) }
+  claim if fails Refusal(reason) { is_wrong(reason, stack, sizes, tolerance) }
 
   check_stack_and_tolerance(stack, tolerance)
   largest = largest_of(sizes)
@@ -113,7 +95,7 @@ export fn bake(stack: [Table], sizes: [Int], tolerance: F64) -> Baked fails Bake
   lut = flatten(stack, largest)
   worst = worst_color(stack, lut, give_up_over: F64.infinity())
   if worst.difference <= tolerance { return Baked { lut, worst } }
-  fail :no_size_is_enough(Miss { size: largest, worst })
+  fail Miss { size: largest, worst }
 }
 
 spec fn is_enough(stack: [Table], size: Int, tolerance: F64) -> Bool {
@@ -122,32 +104,4 @@ spec fn is_enough(stack: [Table], size: Int, tolerance: F64) -> Bool {
 
 spec fn is_worst(stack: [Table], lut: Table, worst: Comparison) -> Bool {
   is_genuine(stack, lut, worst) and keeps_look(stack, lut, worst.difference)
-}
-
-pub fn check_stack_and_tolerance(stack: [Table], tolerance: F64) fails BakeFailure {
-  if stack.is_empty() { fail :empty_stack }
-  if tolerance.is_nan() or tolerance < 0.0 { fail :bad_tolerance(tolerance) }
-}
-
-// Checks the allowed sizes, and returns the largest.
-pub fn largest_of(sizes: [Int]) -> TableSize fails BakeFailure {
-  claim succeeds == (sizes.size > 0 and every size in sizes { 2 <= size <= 256 })
-  claim if succeeds {
-    sizes.has(result) and every size in sizes { size <= result }
-  }
-
-  claim never fails :no_size_is_enough(_)
-  claim succeeds or fails :no_sizes or fails :bad_size(_)
-  claim if fails :no_sizes { sizes.size == 0 }
-  claim if fails :bad_size(size) { sizes.has(size) and not (2 <= size <= 256) }
-
-  if sizes.is_empty() { fail :no_sizes }
-  var largest: TableSize = tables.min_size
-  for done, size in sizes {
-    invariant if done == 0 { largest == 2 } else { sizes.has(largest) }
-
-    largest = max(largest, TableSize.of(size) else fail :bad_size(size))
-  }
-
-  largest
 }

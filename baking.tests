@@ -25,7 +25,7 @@ test "a small size is found even if larger ones fail" {
   // Only an odd size has a grid point on the corner at one half.
   peaked = table_of(3, color => gray(if color.g == 0.5 { 1.0 } else { 0.0 }))
   expect bake([peaked], [2, 3, 4, 6, 8], 0.001).lut.side() == 3
-  expect bake([peaked], [2, 4, 6, 8], 0.001) fails :no_size_is_enough(Miss { size: 8, .. })
+  expect bake([peaked], [2, 4, 6, 8], 0.001) fails Miss { size: 8, .. }
 }
 
 // Turns a PQ signal into nits, from 0 to 10,000.
@@ -50,10 +50,10 @@ test "when no size is good enough, the worst color is reported" {
   })
 
   _ = bake([dented], [3, 2], 0.01) catch failure {
-    :no_size_is_enough(miss) = failure else panic("{failure}")
+    Miss(miss) = failure else panic("{failure}")
     expect miss.size == 3
     expect (miss.worst.from_stack, miss.worst.from_table) == (gray(0.75), gray(0.0))
-    expect failure.message()
+    expect miss.message()
       == "no allowed size is good enough: at size 3, the color (0.875, 0.125, 0.625) is off by 0.75"
 
     return
@@ -63,9 +63,9 @@ test "when no size is good enough, the worst color is reported" {
 }
 
 // Returns why a table that has `base` at its corners and `peak` elsewhere can't be baked to size 2.
-fn miss_of(base: F32, peak: F32, tolerance: F64) -> BakeFailure {
+fn miss_of(base: F32, peak: F32, tolerance: F64) -> Miss {
   peaked = table_of(3, color => gray(if color.r == 0.5 { peak } else { base }))
-  _ = bake([peaked], [2], tolerance) catch failure { return failure }
+  _ = bake([peaked], [2], tolerance) catch Miss(miss) { return miss }
   panic("it was baked")
 }
 
@@ -75,7 +75,7 @@ test "a miss isn't said to be off by just the tolerance, or by infinity" {
 }
 
 test "the numbers in a miss's message read back as exactly those of the miss" (miss: Miss) {
-  message = BakeFailure.no_size_is_enough(miss).message()
+  message = miss.message()
   (color, off_by) = (miss.worst.color, miss.worst.difference)
   if not color.is_finite() or not off_by.is_finite() { return }  // No bake reports such a miss.
 
@@ -92,7 +92,7 @@ test "bad arguments are refused" {
   expect bake([], [2], 1.0) fails :empty_stack
   expect bake(stack, [], 1.0) fails :no_sizes
   for size in [Int.min_value(), 0, 1, 257, Int.max_value()] {
-    expect bake(stack, [2, size, 3], 1.0) fails BakeFailure.bad_size(size)
+    expect bake(stack, [2, size, 3], 1.0) fails Refusal.bad_size(size)
   }
 
   for tolerance in [-1e-9, F64.nan(), -F64.infinity()] {
@@ -108,7 +108,7 @@ test "a bake with several bad arguments is refused for the first" {
 
 test "the largest entries don't overflow the difference" {
   wild = table_of(3, color => gray(if color.r == 0.5 { F32.max_value() } else { -F32.max_value() }))
-  expect bake([wild], [2], 1e38) fails :no_size_is_enough(_)
+  expect bake([wild], [2], 1e38) fails Miss { .. }
   expect bake([wild], [2], F64.infinity()).worst.difference == 2.0 * F64(F32.max_value())
 }
 
@@ -179,7 +179,7 @@ test "a later table's entry is missed if no checked color is sent near it" {
   expect (off_by - 0.1).abs() < 1e-7
 
   // The same entry is found when its table comes first.
-  expect bake([look, contrast], [17], 1.0 / 1023.0) fails :no_size_is_enough(_)
+  expect bake([look, contrast], [17], 1.0 / 1023.0) fails Miss { .. }
 }
 
 fn doubled(channel: F32) -> F32 { (0.5 + 2.0 * (channel - 0.5)).clamp(0.0, 1.0) }

@@ -2,11 +2,11 @@
 
 part proofs/comparing
 
-import ./baking { BakeFailure, check_stack_and_tolerance }
 import ./frames { Frame, FrameFault }
 import ./frames_spec { alpha_at, has_fault, is_sound, pixels_in, visible_before, width_of }
 import ./interpolation { batch_size }
 import ./pixels { map_batch }
+import ./refusals { Refusal, check_stack_and_tolerance }
 import ./reported { applied_in_turn, are_differences, at_pixel, is_report, pixels_over }
 import ./rgb { Comparison, Rgb, difference }
 import ./tables { Table }
@@ -32,7 +32,7 @@ export fn compare(
   frame: Frame,
   tolerance: F64,
   with_differences: Bool,
-) -> Compared fails BakeFailure | FrameFault {
+) -> Compared fails Refusal | FrameFault {
   claim terminates
   claim succeeds == (stack.size > 0 and tolerance >= 0.0 and is_sound(frame))
   claim if succeeds { is_report(stack, lut, frame, tolerance, result.report) }
@@ -41,7 +41,7 @@ export fn compare(
 
   // A refusal names an argument that really is wrong.
   claim if fails FrameFault(fault) { has_fault(frame, fault) }
-  claim if fails BakeFailure(reason) {
+  claim if fails Refusal(reason) {
     reason is :empty_stack and stack.size == 0
       or reason is :bad_tolerance(named) and identical(named, tolerance) and not (tolerance >= 0.0)
   }

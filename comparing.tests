@@ -129,7 +129,7 @@ test "a report says what applying the tables would" (size: SmallSize, seed: Int,
 
 test "bad arguments are refused" {
   (stack, lut, numbers) = ([bump()], identity(), on_the_bump())
-  expect compare([], lut, rgb_frame(numbers), 0.1, false) fails BakeFailure.empty_stack
+  expect compare([], lut, rgb_frame(numbers), 0.1, false) fails Refusal.empty_stack
   expect compare(stack, lut, rgb_frame([]), 0.1, false) fails FrameFault.empty
   expect compare(stack, lut, rgb_frame(numbers[..2]), 0.1, false) fails FrameFault.partial_pixel(
     PartialPixel { extra_numbers: 2 }

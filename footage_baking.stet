@@ -2,13 +2,14 @@
 
 part proofs/footage_baking
 
-import ./baking { BakeFailure, check_stack_and_tolerance, largest_of }
+import ./baking
 import ./comparing { FrameReport, scan }
 import ./footage { Footage, FootageRefusal, is_true_refusal }
 import ./frames { Frame }
 import ./frames_spec { is_sound, pixels_in }
 import ./interpolation { map_color }
 import ./least_tolerance { least_for_footage }
+import ./refusals { Refusal, check_stack_and_tolerance, is_wrong, largest_of }
 import ./reported { are_reports, has_none_over, is_report, pixels_over, suits, suits_frame }
 import ./rgb { Comparison, Rgb }
 import ./stacks { flatten, has_neutral_grays, is_flattened }
@@ -49,7 +50,7 @@ export fn bake_for_footage(
   tolerance: F64,
   frames: [Frame],
   allowance: Int,
-) -> FootageBaked fails BakeFailure | FootageRefusal | FootageMiss {
+) -> FootageBaked fails Refusal | FootageRefusal | FootageMiss {
   spec makes_sense = stack.size > 0
     and tolerance >= 0.0
     and sizes.size > 0
@@ -113,16 +114,7 @@ export fn bake_for_footage(
   }
 
   // A refusal names an argument that really is wrong.
-  claim if fails BakeFailure(reason) {
-    match reason {
-      :empty_stack => stack.size == 0
-      :no_sizes => sizes.size == 0
-      :bad_size(size) => sizes.has(size) and not (2 <= size <= 256)
-      :bad_tolerance(named) => identical(named, tolerance) and not (tolerance >= 0.0)
-      :no_size_is_enough(_) => false
-    }
-  }
-
+  claim if fails Refusal(reason) { is_wrong(reason, stack, sizes, tolerance) }
   claim if fails FootageRefusal(reason) { is_true_refusal(frames, allowance, reason) }
 
   check_stack_and_tolerance(stack, tolerance)

@@ -280,9 +280,9 @@ test "the table is the very one that a plain bake makes at that size" {
 test "bad arguments are refused, and aren't misses" {
   (stack, numbers) = ([bump()], on_the_bump())
   footage = [rgb_frame(numbers)]
-  expect bake_for_footage([], [2], 0.1, footage, 0) fails BakeFailure.empty_stack
-  expect bake_for_footage(stack, [], 0.1, footage, 0) fails BakeFailure.no_sizes
-  expect bake_for_footage(stack, [3, 257], 0.1, footage, 0) fails BakeFailure.bad_size(257)
+  expect bake_for_footage([], [2], 0.1, footage, 0) fails Refusal.empty_stack
+  expect bake_for_footage(stack, [], 0.1, footage, 0) fails Refusal.no_sizes
+  expect bake_for_footage(stack, [3, 257], 0.1, footage, 0) fails Refusal.bad_size(257)
   expect bake_for_footage(stack, [2], each(-0.1, F64.nan()), footage, 0) fails :bad_tolerance(_)
   expect bake_for_footage(stack, [2], 0.1, [], 0) fails FootageRefusal.no_frames
   for allowance in [Int.min_value(), -1, 1_000_001, Int.max_value()] {

@@ -69,6 +69,10 @@ std::string message_of(lutbake_TryStatus (*describe)(lutbake_Heap *, const Reaso
   return std::string(text.data, text.size);
 }
 
+[[noreturn]] inline void refuse(const lutbake_Refusal &reason) {
+  throw std::invalid_argument(message_of(lutbake_try_Refusal_message, reason));
+}
+
 // The library would stop at a wrong layout too, but couldn't say why. `position` is a frame's among several.
 inline lutbake_Layout checked(Layout layout, std::optional<std::size_t> position = std::nullopt) {
   switch (layout) {
@@ -221,17 +225,16 @@ struct Baked {
 inline Baked bake(const std::vector<Table> &stack, const std::vector<std::int64_t> &sizes, double tolerance) {
   std::vector<lutbake_Table> lent = Table::lend(stack);
   auto owner = std::make_shared<Table::Owner>();
-  lutbake_BakedOrBakeFailure ended;
+  lutbake_BakedOrMissOrRefusal ended;
   detail::require_returned(
       lutbake_try_bake(&owner->heap, {lent.data(), lent.size()}, {sizes.data(), sizes.size()}, tolerance, &ended));
-  if (ended.kind == lutbake_BakedOrBakeFailure_ok) {
+  if (ended.kind == lutbake_BakedOrMissOrRefusal_ok) {
     owner->handle = ended.ok.lut;
     return {Table(owner), ended.ok.worst};
   }
 
-  std::string message = detail::message_of(lutbake_try_BakeFailure_message, ended.failed);
-  if (ended.failed.kind != lutbake_BakeFailure_no_size_is_enough) throw std::invalid_argument(message);
-  throw NoSizeIsEnough(message, ended.failed.no_size_is_enough);
+  if (ended.failed.kind == lutbake_MissOrRefusal_Refusal) detail::refuse(ended.failed.Refusal);
+  throw NoSizeIsEnough(detail::message_of(lutbake_try_Miss_message, ended.failed.Miss), ended.failed.Miss);
 }
 
 // A frame's report, and each pixel's difference in order. That's empty unless it was asked for.
@@ -247,17 +250,15 @@ inline Compared compare(const std::vector<Table> &stack, const Table &table, con
   std::vector<lutbake_Table> lent = Table::lend(stack);
   lutbake_Frame pixels = detail::lend(frame);
   detail::Heap heap;
-  lutbake_ComparedOrBakeFailureOrFrameFault ended;
+  lutbake_ComparedOrFrameFaultOrRefusal ended;
   detail::require_returned(lutbake_try_compare(&heap, {lent.data(), lent.size()}, table.handle(), &pixels, tolerance,
                                                wanted == Differences::all, &ended));
-  if (ended.kind == lutbake_ComparedOrBakeFailureOrFrameFault_ok) {
+  if (ended.kind == lutbake_ComparedOrFrameFaultOrRefusal_ok) {
     const lutbake_F64List &all = ended.ok.differences;
     return {ended.ok.report, std::vector<double>(all.data, all.data + all.size)};
   }
 
-  if (ended.failed.kind == lutbake_BakeFailureOrFrameFault_BakeFailure) {
-    throw std::invalid_argument(detail::message_of(lutbake_try_BakeFailure_message, ended.failed.BakeFailure));
-  }
+  if (ended.failed.kind == lutbake_FrameFaultOrRefusal_Refusal) detail::refuse(ended.failed.Refusal);
   throw std::invalid_argument(detail::message_of(lutbake_try_FrameFault_message, ended.failed.FrameFault));
 }
 
@@ -279,19 +280,17 @@ inline FootageBaked bake_for_footage(const std::vector<Table> &stack, const std:
   for (std::size_t i = 0; i < frames.size(); i++) footage.push_back(detail::lend(frames[i], i));
 
   auto owner = std::make_shared<Table::Owner>();
-  lutbake_FootageBakedOrBakeFailureOrFootageMissOrFootageRefusal ended;
+  lutbake_FootageBakedOrFootageMissOrFootageRefusalOrRefusal ended;
   detail::require_returned(lutbake_try_bake_for_footage(&owner->heap, {lent.data(), lent.size()},
                                                         {sizes.data(), sizes.size()}, tolerance,
                                                         {footage.data(), footage.size()}, allowance, &ended));
-  if (ended.kind == lutbake_FootageBakedOrBakeFailureOrFootageMissOrFootageRefusal_ok) {
+  if (ended.kind == lutbake_FootageBakedOrFootageMissOrFootageRefusalOrRefusal_ok) {
     owner->handle = ended.ok.lut;
     return {Table(owner), detail::copy_of(ended.ok.reports), ended.ok.worst_gray};
   }
 
-  if (ended.failed.kind == lutbake_BakeFailureOrFootageMissOrFootageRefusal_BakeFailure) {
-    throw std::invalid_argument(detail::message_of(lutbake_try_BakeFailure_message, ended.failed.BakeFailure));
-  }
-  if (ended.failed.kind == lutbake_BakeFailureOrFootageMissOrFootageRefusal_FootageRefusal) {
+  if (ended.failed.kind == lutbake_FootageMissOrFootageRefusalOrRefusal_Refusal) detail::refuse(ended.failed.Refusal);
+  if (ended.failed.kind == lutbake_FootageMissOrFootageRefusalOrRefusal_FootageRefusal) {
     throw std::invalid_argument(detail::message_of(lutbake_try_FootageRefusal_message, ended.failed.FootageRefusal));
   }
   const lutbake_FootageMiss &miss = ended.failed.FootageMiss;
