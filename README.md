@@ -121,8 +121,8 @@ These hold for every size of table, and for any numbers. A table's own grays are
 
 **Checking and applying a table**
 - A table is refused exactly when it's damaged, and there's no way to apply one that was refused. The reason is its first fault, with the right counts or position. A sound table keeps the numbers that it was given.
-- A mapped color is exactly what the formula for tetrahedral interpolation in [tetrahedral.stet](tetrahedral.stet) gives, clamping included. That formula adds in doubles, and rounds to a float.
-- Each `rgb` or `rgba` pixel of a buffer gets exactly what that color would get by itself. Each premultiplied one gets exactly what the formula in [premultiplied.stet](premultiplied.stet) gives.
+- A mapped color is exactly what the formula for tetrahedral interpolation in [interpolation_spec.stet](interpolation_spec.stet) gives, clamping included. That formula adds in doubles, and rounds to a float.
+- Each `rgb` or `rgba` pixel of a buffer gets exactly what that color would get by itself. Each premultiplied one gets exactly what the formula in [premultiplied_spec.stet](premultiplied_spec.stet) gives.
 - In any layout, a color never comes out NaN or infinite, and alpha is left alone.
 - In any layout, a gray stays exactly gray through a table whose own grays are neutral. A table that's baked from such tables has neutral grays too.
 - A premultiplied pixel whose alpha is 1 gets exactly the color that it would get without alpha. One whose alpha is 0 or less comes out black.
@@ -130,12 +130,12 @@ These hold for every size of table, and for any numbers. A table's own grays are
 - A buffer is refused exactly when it ends partway through a pixel, and is then unchanged.
 
 **Comparing**
-- A frame's report, and each pixel's difference, is exactly what you'd find by applying the stack and the table to that frame, in any layout. [reported.stet](reported.stet) defines them.
+- A frame's report, and each pixel's difference, is exactly what you'd find by applying the stack and the table to that frame, in any layout. [comparing_spec.stet](comparing_spec.stet) defines them.
 - Comparing is refused exactly when the stack, the tolerance or the frame is wrong, and the refusal names one that is.
 
 **Baking**
 - If its arguments are valid, either bake gives a table exactly when an allowed size is good enough. The table has the smallest such size, and holds the stack's color at each grid point. A smaller table whose entries were fitted some other way might still do.
-- For `bake`, good enough means within the tolerance on every color that's listed under "The checked colors". No other color counts. [checked.stet](checked.stet) defines them, as floats.
+- For `bake`, good enough means within the tolerance on every color that's listed under "The checked colors". No other color counts. [color_sets_spec.stet](color_sets_spec.stet) defines them, as floats.
 - For footage, good enough means that every frame is within the allowance, and every checked gray within the tolerance. Only visible pixels earn an allowance. With an allowance of 0, no pixel is over.
 - Adding clear pixels anywhere in sound frames never changes whether a bake succeeds, its size, or a miss's least tolerance. [padding.stet](padding.stet) states that.
 - A lone table is always good enough at its own size, in either bake, even at a tolerance of 0.

@@ -2,7 +2,7 @@
 
 part proofs/color_sets
 
-import ./checked { grid_point, is_12_bit_gray, is_on_grid, is_scattered, r3_point }
+import ./color_sets_spec { grid_point, is_12_bit_gray, is_on_grid, is_scattered, r3_point }
 import ./rgb { Rgb }
 import ./tables
 

@@ -2,12 +2,12 @@
 
 part proofs/comparing
 
+import ./comparing_spec { applied_in_turn, are_differences, at_pixel, is_report, pixels_over }
 import ./frames { Frame, FrameFault }
 import ./frames_spec { alpha_at, has_fault, is_sound, pixels_in, visible_before, width_of }
 import ./interpolation { batch_size }
 import ./pixels { map_batch }
 import ./refusals { Refusal, check_stack_and_tolerance }
-import ./reported { applied_in_turn, are_differences, at_pixel, is_report, pixels_over }
 import ./rgb { Comparison, Rgb, difference }
 import ./tables { Table }
 

@@ -4,13 +4,13 @@ part proofs/footage_baking
 
 import ./baking
 import ./comparing { FrameReport, scan }
+import ./comparing_spec { are_reports, has_none_over, is_report, pixels_over, suits, suits_frame }
 import ./footage { Footage, FootageRefusal, is_true_refusal }
 import ./frames { Frame }
 import ./frames_spec { is_sound, pixels_in }
 import ./interpolation { map_color }
 import ./least_tolerance { least_for_footage }
 import ./refusals { Refusal, check_stack_and_tolerance, is_wrong, largest_of }
-import ./reported { are_reports, has_none_over, is_report, pixels_over, suits, suits_frame }
 import ./rgb { Comparison, Rgb }
 import ./stacks { flatten, has_neutral_grays, is_flattened }
 import ./tables { Table, TableSize }

@@ -2,7 +2,7 @@
 // it shares no width or offset with frames.stet.
 
 import ./frames { Frame, FrameFault, PartialPixel }
-import ./premultiplied { is_clear }
+import ./premultiplied_spec { is_clear }
 import ./rgb { Rgb }
 
 pub spec fn alpha_at(numbers: [F32], at: Int) -> F32 { numbers.get(at + 3) else 0.0 }

@@ -6,9 +6,9 @@
 
 part proofs/interpolation
 
+import ./interpolation_spec { cell_of, interpolated, is_identity, offset_of }
 import ./rgb { Rgb, are_within }
 import ./tables { Table, TableSize }
-import ./tetrahedral { cell_of, interpolated, is_identity, offset_of }
 
 // Returns the color that a table turns `color` into. A channel below 0 or a NaN counts as 0, and
 // one above 1 counts as 1. The result isn't clamped.
@@ -22,7 +22,7 @@ export fn map_color(lut: Table, color: Rgb) -> Rgb {
   // A table that should change nothing shifts no color. This would catch a slip that the code and
   // the formula share.
   claim if is_identity(lut) and color.is_in_cube() { are_within(result, color, 1e-6) } by {
-    tetrahedral.identity_keeps_colors(lut, color)
+    interpolation_spec.identity_keeps_colors(lut, color)
   }
 
   blend(lut, tetrahedron_around(color, lut.size))

@@ -3,9 +3,9 @@
 part proofs/least_tolerance
 
 import ./comparing { FrameReport, scan }
+import ./comparing_spec { are_reports, pixels_over, suits, suits_frame }
 import ./footage { Footage }
 import ./frames { Frame }
-import ./reported { are_reports, pixels_over, suits, suits_frame }
 import ./rgb { Comparison }
 import ./tables { Table }
 import ./worst_colors { is_worst_gray }

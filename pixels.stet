@@ -1,10 +1,10 @@
 // Applies a table to the tool's pixels.
 
-import ./alpha { map_premultiplied }
 import ./frames { Frame, Layout, PartialPixel, put_color }
 import ./frames_spec { alpha_at, pixel }
 import ./interpolation { batch_size, map_color, map_colors }
-import ./premultiplied { with_alpha }
+import ./premultiplied { map_premultiplied }
+import ./premultiplied_spec { with_alpha }
 import ./rgb { Rgb }
 import ./tables { Table }
 

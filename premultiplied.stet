@@ -1,38 +1,39 @@
-// What a table has to make of a premultiplied pixel. Only claims use this, and it shares no
-// dividing or multiplying with alpha.stet.
+// Maps colors that have already been multiplied by their alpha.
 
-part proofs/premultiplied
-
-import ./interpolation { map_color }
+import ./interpolation { map_colors }
+import ./premultiplied_spec { with_alpha }
 import ./rgb { Rgb }
 import ./tables { Table }
-import ./tetrahedral
 
-// An alpha of 0 or less is clear, and so is a NaN.
-pub spec fn is_clear(alpha: F32) -> Bool { alpha <= 0.0 or alpha.is_nan() }
+// Maps each of the colors in place. It's divided by its alpha, mapped, and multiplied again.
+pub simd fn map_premultiplied(lut: Table, edit colors: [Rgb], alphas: [F32]) {
+  proved require alphas.size == colors.size
 
-// The color is divided by its alpha, mapped, and multiplied by its alpha again, all in floats.
-pub spec fn with_alpha(lut: Table, color: Rgb, alpha: F32) -> Rgb {
-  claim result.is_finite()
-  claim if alpha == 1.0 { identical(result, map_color(lut, color)) } by {
-    prove identical(alpha, 1.0)
-    opaque_is_exact(lut, color)
-    plain = map_color(lut, color)
-    times_one(plain.r, alpha)
-    times_one(plain.g, alpha)
-    times_one(plain.b, alpha)
+  claim every i, color in colors {
+    identical(color, with_alpha(lut, (old colors)[i], alphas[i]))
   }
 
-  claim if color.is_gray() and lut.has_neutral_grays() { result.is_gray() } by {
-    if not is_clear(alpha) { stays_gray(lut, color, nearest_finite(alpha)) }
-  }
-
-  if is_clear(alpha) { return Rgb { r: 0.0, g: 0.0, b: 0.0 } }
-  a = nearest_finite(alpha)
-  out = map_color(lut, Rgb { r: color.r / a, g: color.g / a, b: color.b / a })
-  Rgb { r: nearest_finite(out.r * a), g: nearest_finite(out.g * a), b: nearest_finite(out.b * a) }
+  for i in 0..colors.size { colors[i] = divided(colors[i], keep_finite(alphas[i])) }
+  map_colors(lut, edit colors)
+  for i in 0..colors.size { colors[i] = multiplied(colors[i], keep_finite(alphas[i])) }
 }
 
-spec fn nearest_finite(x: F32) -> F32 {
-  if x.is_finite() { x } else if x > 0.0 { F32.max_value() } else { -F32.max_value() }
+// What this gives for a clear pixel doesn't matter, since a table takes any numbers.
+inline fn divided(color: Rgb, alpha: F32) -> Rgb {
+  Rgb { r: color.r / alpha, g: color.g / alpha, b: color.b / alpha }
+}
+
+inline fn multiplied(color: Rgb, alpha: F32) -> Rgb {
+  Rgb { r: times(color.r, alpha), g: times(color.g, alpha), b: times(color.b, alpha) }
+}
+
+inline fn times(channel: F32, alpha: F32) -> F32 {
+  if alpha > 0.0 { keep_finite(channel * alpha) } else { 0.0 }
+}
+
+// No color may become infinite, so an infinity stops at the largest float of its sign. A NaN gives
+// the lowest float, which makes it a clear alpha.
+inline fn keep_finite(x: F32) -> F32 {
+  from_lowest = if x > -F32.max_value() { x } else { -F32.max_value() }
+  if from_lowest < F32.max_value() { from_lowest } else { F32.max_value() }
 }

@@ -1,7 +1,7 @@
 // A stack is a list of tables, which a color goes through from the first to the last.
 
-import ./checked { grid_point }
 import ./color_sets { ColorSet }
+import ./color_sets_spec { grid_point }
 import ./interpolation { map_color, map_colors }
 import ./rgb { Rgb }
 import ./tables { Table, TableSize }

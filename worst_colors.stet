@@ -2,8 +2,8 @@
 
 part proofs/worst_colors
 
-import ./checked { is_12_bit_gray, is_checked }
 import ./color_sets { ColorSet }
+import ./color_sets_spec { is_12_bit_gray, is_checked }
 import ./interpolation { batch_size, map_color, map_colors }
 import ./rgb { Comparison, Rgb, difference }
 import ./stacks { map_through, through }

@@ -38,9 +38,9 @@ proof fn matches_on_frame(stack: [Table], lut: Table, frame: Frame, tolerance: F
   claim has_none_over(stack, lut, frame, tolerance)
 
   prove every i in 0..pixels_in(frame) {
-    reported.at_pixel(stack, lut, frame, i).difference <= tolerance
+    comparing_spec.at_pixel(stack, lut, frame, i).difference <= tolerance
   } by {
-    found = reported.at_pixel(stack, lut, frame, i)
+    found = comparing_spec.at_pixel(stack, lut, frame, i)
     prove identical(found.from_stack, found.from_table)
     baking.differs_by_nothing(found.from_stack)
   }
@@ -62,6 +62,6 @@ proof fn counts_none(stack: [Table], lut: Table, frame: Frame, tolerance: F64) {
 
   prove every i in 0..pixels_in(frame) {
     range_list(0, pixels_in(frame))[i] == i
-      and reported.at_pixel(stack, lut, frame, i).difference >= 0.0
+      and comparing_spec.at_pixel(stack, lut, frame, i).difference >= 0.0
   }
 }

@@ -1,6 +1,6 @@
 // Why dividing and multiplying leave an opaque pixel's color exact, and a gray one's gray.
 
-part of premultiplied
+part of premultiplied_spec
 
 proof fn opaque_is_exact(lut: Table, color: Rgb) {
   claim identical(

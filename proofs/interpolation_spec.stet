@@ -1,6 +1,6 @@
 // The proof that an identity table leaves every color as it is.
 
-part of tetrahedral
+part of interpolation_spec
 
 pub proof fn identity_keeps_colors(lut: Table, color: Rgb) {
   require is_identity(lut), color.is_in_cube()

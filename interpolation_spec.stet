@@ -1,7 +1,7 @@
 // What tetrahedral interpolation is, as a textbook gives it. Only claims use this, and it shares no
 // arithmetic with interpolation.stet, so that a slip there can't change both.
 
-part proofs/tetrahedral
+part proofs/interpolation_spec
 
 import ./rgb { Rgb, are_within }
 import ./tables { Table, TableSize }
