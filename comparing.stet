@@ -150,7 +150,7 @@ fn map_both_ways(
   // The tables are taken one at a time, so the rounding is that of applying them.
   for done, step in stack {
     invariant from_stack.size == count and every i, color in from_stack {
-      alpha = alpha_at(frame.numbers, (start + i) * width_of(frame))
+      alpha = alpha_at(frame.numbers, (start + i) * width_of(frame.layout))
       identical(color, applied_in_turn(stack[..done], frame.layout, from_table[i], alpha))
     }
 

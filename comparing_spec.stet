@@ -1,15 +1,13 @@
-// What a frame's report has to say, and when a table suits some footage. Only claims use this. It
-// reads a pixel as the claims on `apply` do, and shares no counting with comparing.stet or
-// footage_baking.stet.
+// What a frame's report has to say. Only claims use this. It reads a pixel as the claims on `apply`
+// do, and shares no counting with comparing.stet.
 
 import ./comparing { FrameReport }
 import ./frames { Frame, Layout }
 import ./frames_spec { alpha_at, pixel, pixels_in, visible_in, width_of }
-import ./pixels { applied }
+import ./pixels_spec { applied }
 import ./rgb { Comparison, Rgb, difference }
 import ./stacks { through }
 import ./tables { Table }
-import ./worst_colors { keeps_grays }
 
 // The color that a pixel has once each table has been applied to it in turn.
 pub spec fn applied_in_turn(stack: [Table], layout: Layout, color: Rgb, alpha: F32) -> Rgb {
@@ -21,7 +19,7 @@ pub spec fn applied_in_turn(stack: [Table], layout: Layout, color: Rgb, alpha: F
 }
 
 pub spec fn at_pixel(stack: [Table], lut: Table, frame: Frame, position: Int) -> Comparison {
-  at = position * width_of(frame)
+  at = position * width_of(frame.layout)
   (color, alpha) = (pixel(frame.numbers, at), alpha_at(frame.numbers, at))
   from_stack = applied_in_turn(stack, frame.layout, color, alpha)
   from_table = applied(lut, frame.layout, color, alpha)
@@ -75,27 +73,4 @@ pub spec fn are_reports(
 ) -> Bool {
   reports.size == footage.size
     and every i, report in reports { is_report(stack, lut, footage[i], tolerance, report) }
-}
-
-pub spec fn suits_frame(
-  stack: [Table],
-  lut: Table,
-  frame: Frame,
-  tolerance: F64,
-  allowance: Int,
-) -> Bool {
-  pixels_over(stack, lut, frame, tolerance) * 1_000_000 <= allowance * visible_in(frame)
-}
-
-// Whether each frame by itself is within the allowance, and every checked gray within the
-// tolerance.
-pub spec fn suits(
-  stack: [Table],
-  lut: Table,
-  footage: [Frame],
-  tolerance: F64,
-  allowance: Int,
-) -> Bool {
-  keeps_grays(stack, lut, tolerance)
-    and every frame in footage { suits_frame(stack, lut, frame, tolerance, allowance) }
 }

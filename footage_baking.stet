@@ -4,8 +4,9 @@ part proofs/footage_baking
 
 import ./baking
 import ./comparing { FrameReport, scan }
-import ./comparing_spec { are_reports, has_none_over, is_report, pixels_over, suits, suits_frame }
+import ./comparing_spec { are_reports, has_none_over, is_report, pixels_over }
 import ./footage { Footage, FootageRefusal, is_true_refusal }
+import ./footage_baking_spec { is_enough, is_true_miss, suits, suits_frame }
 import ./frames { Frame }
 import ./frames_spec { is_sound, pixels_in }
 import ./interpolation { map_color }
@@ -147,35 +148,6 @@ export fn bake_for_footage(
 
   least = least_for_footage(stack, lut, footage, tolerance, reports, worst_gray)
   fail FootageMiss { size: largest, reports, worst_gray, short_frame, least_tolerance: least }
-}
-
-pub spec fn is_enough(
-  stack: [Table],
-  size: Int,
-  frames: [Frame],
-  tolerance: F64,
-  allowance: Int,
-) -> Bool {
-  stack.size > 0
-    and 2 <= size <= 256
-    and suits(stack, flatten(stack, size), frames, tolerance, allowance)
-}
-
-// Whether a miss's reports are true of its size, and it blames the first thing that falls short.
-spec fn is_true_miss(
-  stack: [Table],
-  frames: [Frame],
-  tolerance: F64,
-  allowance: Int,
-  miss: FootageMiss,
-) -> Bool {
-  if stack.size == 0 { return false }
-  lut = flatten(stack, miss.size)
-  are_reports(stack, lut, frames, tolerance, miss.reports)
-    and is_worst_gray(stack, lut, miss.worst_gray)
-    and miss.short_frame
-      == frames.find_where(frame => not suits_frame(stack, lut, frame, tolerance, allowance))
-    and (miss.short_frame is not none or miss.worst_gray.difference > tolerance)
 }
 
 // Returns the table of this size if it's good enough, and gives up as soon as it can't be.

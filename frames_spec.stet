@@ -1,7 +1,7 @@
 // Where a pixel's numbers have to be found, and which frames are sound. Only claims use this, and
 // it shares no width or offset with frames.stet.
 
-import ./frames { Frame, FrameFault, PartialPixel }
+import ./frames { Frame, FrameFault, Layout, PartialPixel }
 import ./premultiplied_spec { is_clear }
 import ./rgb { Rgb }
 
@@ -15,11 +15,11 @@ pub spec fn pixel(numbers: [F32], at: Int) -> Rgb {
   }
 }
 
-pub spec fn width_of(frame: Frame) -> Int {
-  if frame.layout is :rgb { 3 } else { 4 }
+pub spec fn width_of(layout: Layout) -> Int {
+  if layout is :rgb { 3 } else { 4 }
 }
 
-pub spec fn pixels_in(frame: Frame) -> Int { frame.numbers.size / width_of(frame) }
+pub spec fn pixels_in(frame: Frame) -> Int { frame.numbers.size / width_of(frame.layout) }
 
 // Only a premultiplied pixel can be clear.
 pub spec fn is_visible(frame: Frame, position: Int) -> Bool {
@@ -36,7 +36,7 @@ pub spec fn visible_before(frame: Frame, end: Int) -> Int {
 }
 
 pub spec fn is_sound(frame: Frame) -> Bool {
-  frame.numbers.size > 0 and frame.numbers.size % width_of(frame) == 0
+  frame.numbers.size > 0 and frame.numbers.size % width_of(frame.layout) == 0
 }
 
 // Whether the frame really has this fault.
@@ -44,6 +44,6 @@ pub spec fn has_fault(frame: Frame, fault: FrameFault) -> Bool {
   match fault {
     :empty => frame.numbers.size == 0
     :partial_pixel(PartialPixel { extra_numbers }) =>
-      extra_numbers > 0 and extra_numbers == frame.numbers.size % width_of(frame)
+      extra_numbers > 0 and extra_numbers == frame.numbers.size % width_of(frame.layout)
   }
 }

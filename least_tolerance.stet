@@ -3,8 +3,9 @@
 part proofs/least_tolerance
 
 import ./comparing { FrameReport, scan }
-import ./comparing_spec { are_reports, pixels_over, suits, suits_frame }
+import ./comparing_spec { are_reports, pixels_over }
 import ./footage { Footage }
+import ./footage_baking_spec { suits, suits_frame }
 import ./frames { Frame }
 import ./rgb { Comparison }
 import ./tables { Table }

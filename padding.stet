@@ -2,11 +2,12 @@
 
 part proofs/padding
 
-import ./comparing_spec { applied_in_turn, at_pixel, suits, suits_frame }
-import ./footage_baking { FootageMiss, bake_for_footage, is_enough }
+import ./comparing_spec { applied_in_turn, at_pixel }
+import ./footage_baking { FootageMiss, bake_for_footage }
+import ./footage_baking_spec { is_enough, suits, suits_frame }
 import ./frames { Frame }
 import ./frames_spec { alpha_at, is_sound, is_visible, pixel, pixels_in }
-import ./pixels { applied }
+import ./pixels_spec { applied }
 import ./premultiplied_spec { is_clear }
 import ./rgb { Rgb, difference }
 import ./tables { Table }
