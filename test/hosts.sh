@@ -19,6 +19,8 @@ END
 }
 
 # Takes a statement in two halves, which has to compile just if there's a layout between them.
+# The tests' `are_enough` covers more ways of calling, by templates. This relies on none, and has
+# the compiler refuse a tool's own words, with nothing included but lutbake.hpp.
 needs_layout() {
   compiles "$1, lutbake::Layout::rgba$2"
   if compiles "$1$2" 2>/dev/null; then

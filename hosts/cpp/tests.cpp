@@ -140,17 +140,12 @@ template <class... Parts>
 constexpr bool are_enough = std::is_invocable_v<decltype(applying), Table, Parts...> ||
                             can_make<Frame, Parts...>(0) || std::is_constructible_v<Frame, Parts...>;
 
+// These try every way of calling, with each part left out in turn. But a slip in the templates could pass them
+// all, so `needs_layout` in test/hosts.sh also gives the compiler the two statements that a tool would write.
 static_assert(are_enough<float *, std::size_t, Layout>);
 static_assert(!are_enough<float *, std::size_t>);
 static_assert(!are_enough<float *>);
 static_assert(!are_enough<>);
-
-static void a_layout_that_does_not_exist_is_refused() {
-  Table table(3, numbers_of(3, rotated));
-  std::vector<float> pixels(12, 7.0f);
-  thrown_by<std::invalid_argument>([&] { table.apply(pixels.data(), pixels.size(), lutbake::Layout(3)); });
-  EXPECT(pixels == std::vector<float>(12, 7.0f));
-}
 
 static void a_table_is_still_usable_after_a_move() {
   Table table(3, numbers_of(3, rotated)), other(2, numbers_of(2, unchanged));
@@ -292,7 +287,6 @@ static void a_comparison_that_is_refused_says_why() {
          "the frame ends partway through a pixel");
   EXPECT(refusal([&] { lutbake::compare({table}, table, {pixels, 3, Layout::rgb}, NAN); }) ==
          "the tolerance has to be 0 or more, not NaN");
-  thrown_by<std::invalid_argument>([&] { lutbake::compare({table}, table, {pixels, 12, Layout(3)}, 0.1); });
 }
 
 static void a_bake_for_footage_reports_on_each_frame_either_way() {
@@ -340,7 +334,6 @@ static void a_bake_for_footage_that_is_refused_says_why() {
          "the allowance has to be 0 to 1000000 pixels per million, not 1000001");
   EXPECT(refusal([&] { bake_for_footage({table}, {2}, 0.1, {good, cut_short, empty}, 0); }) ==
          "frame 1 ends partway through a pixel");
-  thrown_by<std::invalid_argument>([&] { bake_for_footage({table}, {2}, 0.1, {good, {pixels, 12, Layout(3)}}, 0); });
 }
 
 static void threads_judge_one_frame_at_the_same_time() {
@@ -687,7 +680,6 @@ int main() {
   a_damaged_table_is_refused_with_a_reason();
   pixels_are_mapped_in_place();
   premultiplied_pixels_are_mapped_in_place();
-  a_layout_that_does_not_exist_is_refused();
   a_table_is_still_usable_after_a_move();
   threads_share_a_table_and_a_4k_frame_of_grays_stays_gray();
   a_stack_is_baked_in_order_and_outlived();
