@@ -6,9 +6,17 @@ stet build --lib c lutbake.stet -o dist/c
 cc -O2 -c dist/c/lutbake_rt.c -o dist/c/lutbake_rt.o
 cc -O2 -c dist/c/lutbake_try.c -o dist/c/lutbake_try.o
 
+# Builds dist/$1 from the files that follow, which are compiled side by side.
 build() {
-  c++ -std=c++17 -O2 -Wall -Wextra -Werror -isystem dist/c "hosts/cpp/$1.cpp" \
-    dist/c/lutbake_rt.o dist/c/lutbake_try.o dist/c/liblutbake.a -pthread -o "dist/$1"
+  program=dist/$1 objects= jobs=
+  shift
+  for source in "$@"; do
+    object=$program-$(basename "$source" .cpp).o
+    c++ -std=c++17 -O2 -Wall -Wextra -Werror -Ihosts/cpp -isystem dist/c -c "$source" -o "$object" &
+    objects="$objects $object" jobs="$jobs $!"
+  done
+  for job in $jobs; do wait "$job"; done
+  c++ $objects dist/c/lutbake_rt.o dist/c/lutbake_try.o dist/c/liblutbake.a -pthread -o "$program"
 }
 
 compiles() {
@@ -32,8 +40,8 @@ needs_layout() {
 needs_layout 'table.apply(pixels, 12' ')'
 needs_layout 'lutbake::Frame frame = {pixels, 12' '}'
 
-build tests
+build tests hosts/cpp/tests/*.cpp
 dist/tests
 
-build demo
+build demo hosts/cpp/demo.cpp
 dist/demo

@@ -1,10 +1,6 @@
-// Tests the built library as a C++ program sees it.
 #include <algorithm>
-#include <atomic>
 #include <cfenv>
 #include <climits>
-#include <cmath>
-#include <cstdio>
 #include <cstdlib>
 #include <cstring>
 #include <thread>
@@ -13,61 +9,10 @@
 #include <xmmintrin.h>
 #endif
 
-#include "lutbake.hpp"
+#include "harness.hpp"
+#include "samples.hpp"
 
-using lutbake::bake_for_footage;
-using lutbake::Differences;
-using lutbake::FootageFallsShort;
-using lutbake::Frame;
-using lutbake::Layout;
-using lutbake::Rgb;
-using lutbake::Table;
-
-#define EXPECT(condition) expect((condition), #condition, __LINE__)
-
-static void expect(bool holds, const char *condition, int line) {
-  if (holds) return;
-  std::fprintf(stderr, "tests.cpp:%d: failed: %s\n", line, condition);
-  std::exit(1);
-}
-
-// Returns what `call` throws, and fails the test if it doesn't throw.
-template <class Exception, class Call>
-static Exception thrown_by(Call call) {
-  try {
-    call();
-  } catch (const Exception &exception) {
-    return exception;
-  }
-  std::fputs("tests.cpp: failed: a call didn't throw\n", stderr);
-  std::exit(1);
-}
-
-template <class Call>
-static std::string refusal(Call call) {
-  return thrown_by<std::invalid_argument>(call).what();
-}
-
-template <class Look>
-static std::vector<float> numbers_of(int size, Look look) {
-  std::vector<float> numbers;
-  float last = float(size - 1);
-  for (int b = 0; b < size; b++) {
-    for (int g = 0; g < size; g++) {
-      for (int r = 0; r < size; r++) {
-        Rgb out = look(Rgb{r / last, g / last, b / last});
-        numbers.insert(numbers.end(), {out.r, out.g, out.b});
-      }
-    }
-  }
-  return numbers;
-}
-
-static bool same(Rgb a, Rgb b) { return a.r == b.r && a.g == b.g && a.b == b.b; }
-
-static Rgb unchanged(Rgb color) { return color; }
-
-static void a_table_keeps_its_own_copy_of_the_numbers() {
+TEST(a_table_keeps_its_own_copy_of_the_numbers) {
   std::vector<float> numbers = numbers_of(5, unchanged);
   Table table(5, numbers);
   numbers[0] = NAN;
@@ -75,7 +20,7 @@ static void a_table_keeps_its_own_copy_of_the_numbers() {
   EXPECT(table.numbers() == numbers_of(5, unchanged));
 }
 
-static void a_damaged_table_is_refused_with_a_reason() {
+TEST(a_damaged_table_is_refused_with_a_reason) {
   using lutbake::DamagedTable;
   auto too_large = thrown_by<DamagedTable>([] { Table(INT64_MAX, nullptr, 0); });
   EXPECT(too_large.damage.kind == lutbake_Damage_bad_size && too_large.damage.bad_size == INT64_MAX);
@@ -93,9 +38,7 @@ static void a_damaged_table_is_refused_with_a_reason() {
   EXPECT(std::string(holed.what()) == "the entry at grid point (2, 1, 0) isn't finite");
 }
 
-static Rgb rotated(Rgb color) { return {color.g, color.b, color.r}; }
-
-static void pixels_are_mapped_in_place() {
+TEST(pixels_are_mapped_in_place) {
   Table table(3, numbers_of(3, rotated));
   Rgb one = table.map({0.125f, 0.25f, 9.0f});
   EXPECT(one.r == 0.25f && one.g == 1.0f && one.b == 0.125f);
@@ -109,9 +52,7 @@ static void pixels_are_mapped_in_place() {
   table.apply(nullptr, 0, Layout::rgb);
 }
 
-static Rgb negative(Rgb color) { return {1 - color.r, 1 - color.g, 1 - color.b}; }
-
-static void premultiplied_pixels_are_mapped_in_place() {
+TEST(premultiplied_pixels_are_mapped_in_place) {
   Table table(2, numbers_of(2, negative));
   std::vector<float> pixels = {0.75f, -1, 0.125f, 0.5f, 0.5f, 0.25f, 0, 0, 1.25f, 0.625f, 0, 1.25f};
   const std::vector<float> given = pixels;
@@ -147,19 +88,13 @@ static_assert(!are_enough<float *, std::size_t>);
 static_assert(!are_enough<float *>);
 static_assert(!are_enough<>);
 
-static void a_table_is_still_usable_after_a_move() {
+TEST(a_table_is_still_usable_after_a_move) {
   Table table(3, numbers_of(3, rotated)), other(2, numbers_of(2, unchanged));
   other = Table(std::move(table));
   EXPECT(table.numbers() == numbers_of(3, rotated) && other.numbers() == table.numbers());
 }
 
-static Rgb saturated(Rgb color) {
-  float gray = 0.25f * color.r + 0.625f * color.g + 0.125f * color.b;
-  auto push = [&](float channel) { return std::sqrt(gray) + 1.4f * (channel - gray); };
-  return {push(color.r), push(color.g), push(color.b)};
-}
-
-static void threads_share_a_table_and_a_4k_frame_of_grays_stays_gray() {
+TEST(threads_share_a_table_and_a_4k_frame_of_grays_stays_gray) {
   Table table(33, numbers_of(33, saturated));
   const std::size_t count = 3840 * 2160, band = count / 4;
   auto level = [&](std::size_t i) { return float(i) / count; };
@@ -178,9 +113,7 @@ static void threads_share_a_table_and_a_4k_frame_of_grays_stays_gray() {
   }
 }
 
-static Rgb red_squared(Rgb color) { return {color.r * color.r, color.g, color.b}; }
-
-static void a_stack_is_baked_in_order_and_outlived() {
+TEST(a_stack_is_baked_in_order_and_outlived) {
   lutbake::Baked baked = [] {
     Table first(17, numbers_of(17, red_squared)), second(2, numbers_of(2, rotated));
     return lutbake::bake({first, second}, {33, 9, 2, 5}, 0.02);
@@ -189,7 +122,7 @@ static void a_stack_is_baked_in_order_and_outlived() {
   EXPECT(baked.table.numbers() == numbers_of(5, [](Rgb color) { return rotated(red_squared(color)); }));
 }
 
-static void a_bake_that_fails_says_why() {
+TEST(a_bake_that_fails_says_why) {
   Table table(17, numbers_of(17, red_squared));
   auto miss = thrown_by<lutbake::NoSizeIsEnough>([&] { lutbake::bake({table}, {2}, 0.2); });
   EXPECT(miss.size == 2 && miss.worst.difference == 0.25 && miss.worst.color.r == 0.5f);
@@ -201,20 +134,7 @@ static void a_bake_that_fails_says_why() {
   EXPECT(refusal([&] { lutbake::bake({table}, {2}, NAN); }) == "the tolerance has to be 0 or more, not NaN");
 }
 
-// Every number in this look's worst comparison is different, so none can be lost or swapped unseen.
-static const Rgb dent = {0.875f, 0.125f, 0.625f};
-
-static Rgb dented(Rgb color) {
-  if (same(color, dent)) return {1.375f, 3.125f, 3.9375f};
-  return {color.g + 1, color.b + 2, color.r + 3};
-}
-
-static bool is_the_dent(const lutbake::Comparison &worst) {
-  return same(worst.color, dent) && same(worst.from_stack, {1.375f, 3.125f, 3.9375f}) &&
-         same(worst.from_table, {1.125f, 2.625f, 3.875f}) && worst.difference == 0.5;
-}
-
-static void a_bake_reports_all_of_its_worst_comparison_either_way() {
+TEST(a_bake_reports_all_of_its_worst_comparison_either_way) {
   Table table(9, numbers_of(9, dented));
   lutbake::Baked baked = lutbake::bake({table}, {3, 2}, 0.5);
   EXPECT(baked.table.size() == 2 && is_the_dent(baked.worst));
@@ -225,7 +145,7 @@ static void a_bake_reports_all_of_its_worst_comparison_either_way() {
          "no allowed size is good enough: at size 3, the color (0.875, 0.125, 0.625) is off by 0.5");
 }
 
-static void every_table_of_a_long_stack_is_baked_even_a_repeated_one() {
+TEST(every_table_of_a_long_stack_is_baked_even_a_repeated_one) {
   auto halved = [](Rgb color) { return Rgb{color.g / 2, color.b / 2, color.r / 2}; };
   std::vector<Table> stack(20, Table(2, numbers_of(2, halved)));
   auto wanted = [&](Rgb color) {
@@ -235,7 +155,7 @@ static void every_table_of_a_long_stack_is_baked_even_a_repeated_one() {
   EXPECT(lutbake::bake(stack, {5}, 1e-6).table.numbers() == numbers_of(5, wanted));
 }
 
-static void threads_bake_from_one_stack_at_the_same_time() {
+TEST(threads_bake_from_one_stack_at_the_same_time) {
   const std::vector<Table> stack = {Table(2, numbers_of(2, unchanged)), Table(9, numbers_of(9, dented))};
   std::vector<std::thread> threads;
   for (int k = 0; k < 4; k++) {
@@ -249,21 +169,7 @@ static void threads_bake_from_one_stack_at_the_same_time() {
   for (std::thread &thread : threads) thread.join();
 }
 
-static Frame frame_of(const std::vector<float> &pixels, Layout layout = Layout::rgb) {
-  return {pixels.data(), pixels.size(), layout};
-}
-
-// Five pixels with alpha. A 2-point bake of `dented` misses them by 0, 0.25, 0, 0.5 and 0.
-static std::vector<float> dent_pixels() {
-  return {0, 0, 0, 1, 0.8125f, dent.g, dent.b, NAN, NAN, -3, 9, 0, dent.r, dent.g, dent.b, 7, 1, 1, 1, 1};
-}
-
-static bool is_the_dents_report(const lutbake::FrameReport &report, std::int64_t over) {
-  return report.pixels == 5 && report.visible == 5 && report.over == over && report.worst_position == 3 &&
-         is_the_dent(report.worst);
-}
-
-static void a_frame_is_compared_and_left_unchanged() {
+TEST(a_frame_is_compared_and_left_unchanged) {
   const Table look(9, numbers_of(9, dented)), flat(2, numbers_of(2, dented));
   const std::vector<float> pixels = dent_pixels();
   lutbake::Compared compared = lutbake::compare({look}, flat, frame_of(pixels, Layout::rgba), 0.125, Differences::all);
@@ -278,7 +184,7 @@ static void a_frame_is_compared_and_left_unchanged() {
   EXPECT(std::isnan(given.r) && given.g == -3 && given.b == 9);
 }
 
-static void a_comparison_that_is_refused_says_why() {
+TEST(a_comparison_that_is_refused_says_why) {
   const Table table(2, numbers_of(2, unchanged));
   const float pixels[12] = {};
   EXPECT(refusal([&] { lutbake::compare({}, table, {pixels, 3, Layout::rgb}, 0.1); }) == "the stack has no tables");
@@ -289,7 +195,7 @@ static void a_comparison_that_is_refused_says_why() {
          "the tolerance has to be 0 or more, not NaN");
 }
 
-static void a_bake_for_footage_reports_on_each_frame_either_way() {
+TEST(a_bake_for_footage_reports_on_each_frame_either_way) {
   const Table look(9, numbers_of(9, dented));
   const std::vector<float> black(3000), pixels = dent_pixels();
   const std::vector<Frame> frames = {frame_of(black), frame_of(pixels, Layout::rgba)};
@@ -309,7 +215,7 @@ static void a_bake_for_footage_reports_on_each_frame_either_way() {
   EXPECT(std::memcmp(pixels.data(), dent_pixels().data(), pixels.size() * sizeof(float)) == 0);
 }
 
-static void a_bake_for_footage_reports_its_worst_gray_either_way() {
+TEST(a_bake_for_footage_reports_its_worst_gray_either_way) {
   const Table look(3, numbers_of(3, red_squared));
   const std::vector<float> black(3);
   auto miss = thrown_by<FootageFallsShort>([&] { bake_for_footage({look}, {2}, 0.1, {frame_of(black)}, 1'000'000); });
@@ -324,7 +230,7 @@ static void a_bake_for_footage_reports_its_worst_gray_either_way() {
   }
 }
 
-static void a_bake_for_footage_that_is_refused_says_why() {
+TEST(a_bake_for_footage_that_is_refused_says_why) {
   const Table table(2, numbers_of(2, unchanged));
   const float pixels[12] = {};
   const Frame good = {pixels, 12, Layout::rgb}, cut_short = {pixels, 7, Layout::rgb}, empty = {nullptr, 0, Layout::rgb};
@@ -336,7 +242,7 @@ static void a_bake_for_footage_that_is_refused_says_why() {
          "frame 1 ends partway through a pixel");
 }
 
-static void threads_judge_one_frame_at_the_same_time() {
+TEST(threads_judge_one_frame_at_the_same_time) {
   const std::vector<Table> stack = {Table(9, numbers_of(9, dented))};
   const std::vector<float> pixels = dent_pixels();
   const Frame frame = frame_of(pixels, Layout::rgba);
@@ -354,14 +260,7 @@ static void threads_judge_one_frame_at_the_same_time() {
   for (std::thread &thread : threads) thread.join();
 }
 
-static Rgb bumped(Rgb color) { return same(color, {0.5f, 0, 0}) ? Rgb{0.75f, 0, 0} : color; }
-
-// Four premultiplied pixels, of which one is clear.
-static std::vector<float> title_pixels() {
-  return {0.125f, 0, 0, 0.25f, 0.25f, 0, 0, 0.5f, 0.5f, 0, 0, 0, 0.125f, 0, 0, 1};
-}
-
-static void a_bake_mixes_frames_of_all_three_layouts() {
+TEST(a_bake_mixes_frames_of_all_three_layouts) {
   const Table bump(3, numbers_of(3, bumped));
   const std::vector<float> black(3000);
   const std::vector<float> title = title_pixels();
@@ -377,7 +276,7 @@ static void a_bake_mixes_frames_of_all_three_layouts() {
          "the frame ends partway through a pixel");
 }
 
-static void a_call_with_several_bad_arguments_is_refused_for_the_first() {
+TEST(a_call_with_several_bad_arguments_is_refused_for_the_first) {
   const Table bump(3, numbers_of(3, bumped)), identity(2, numbers_of(2, unchanged));
   EXPECT(refusal([&] { lutbake::bake({}, {}, -1); }) == "the stack has no tables");
   EXPECT(refusal([&] { lutbake::bake({bump}, {}, -1); }) == "the tolerance has to be 0 or more, not -1");
@@ -388,7 +287,7 @@ static void a_call_with_several_bad_arguments_is_refused_for_the_first() {
   EXPECT(refusal([&] { lutbake::compare({bump}, identity, empty, -1); }) == "the tolerance has to be 0 or more, not -1");
 }
 
-static void a_wrong_layout_is_refused_with_its_number() {
+TEST(a_wrong_layout_is_refused_with_its_number) {
   const Table table(2, numbers_of(2, negative));
   std::vector<float> pixels(12, 0.25f);
   const std::string reason = "the layout is wrong: 7 isn't rgb, rgba or premultiplied";
@@ -401,7 +300,7 @@ static void a_wrong_layout_is_refused_with_its_number() {
   EXPECT(refusal([&] { bake_for_footage({table}, {2}, 0.1, {good, bad, bad}, 0); }) == "in frame 1, " + reason);
 }
 
-static void any_wrong_layout_is_named_by_every_call_whatever_else_is_wrong() {
+TEST(any_wrong_layout_is_named_by_every_call_whatever_else_is_wrong) {
   const Table table(2, numbers_of(2, negative));
   std::vector<float> pixels(12, 0.25f);
   std::vector<int> numbers = {INT_MIN, INT_MAX};
@@ -429,7 +328,7 @@ static void any_wrong_layout_is_named_by_every_call_whatever_else_is_wrong() {
   }
 }
 
-static void the_least_tolerance_arrives_exactly_even_if_a_float_cannot_hold_it() {
+TEST(the_least_tolerance_arrives_exactly_even_if_a_float_cannot_hold_it) {
   const Table dip(3, numbers_of(3, [](Rgb color) { return same(color, {0.5f, 0, 0}) ? Rgb{0.1f, 0, 0} : color; }));
   const std::vector<float> pixel = {0.5f, 0, 0};
   auto miss = thrown_by<FootageFallsShort>([&] { bake_for_footage({dip}, {2}, 0.1, {frame_of(pixel)}, 0); });
@@ -437,7 +336,7 @@ static void the_least_tolerance_arrives_exactly_even_if_a_float_cannot_hold_it()
   EXPECT(std::string(std::strrchr(miss.what(), ' ')) == " 0.3999999985098839");
 }
 
-static void a_premultiplied_4k_frame_gets_what_the_tool_made_of_it_by_hand() {
+TEST(a_premultiplied_4k_frame_gets_what_the_tool_made_of_it_by_hand) {
   const std::vector<Table> stack = {Table(33, numbers_of(33, saturated)), Table(17, numbers_of(17, red_squared))};
   const Table single = lutbake::bake(stack, {17}, INFINITY).table;
   const std::size_t count = 3840 * 2160;
@@ -467,7 +366,7 @@ static void a_premultiplied_4k_frame_gets_what_the_tool_made_of_it_by_hand() {
   }
 }
 
-static void one_pixel_too_many_fails_a_4k_frame_even_the_last_of_ten() {
+TEST(one_pixel_too_many_fails_a_4k_frame_even_the_last_of_ten) {
   const Table bump(3, numbers_of(3, bumped));
   const std::size_t count = 3840 * 2160;
   std::vector<float> pixels(3 * count);
@@ -486,7 +385,7 @@ static void one_pixel_too_many_fails_a_4k_frame_even_the_last_of_ten() {
   EXPECT(miss.reports.size() == 10 && miss.reports[8].over == 8294 && miss.reports[9].over == 8295);
 }
 
-static void a_small_logo_in_a_clear_4k_frame_is_checked() {
+TEST(a_small_logo_in_a_clear_4k_frame_is_checked) {
   const Table bump(3, numbers_of(3, bumped));
   const std::int64_t count = 3840 * 2160;
 
@@ -538,7 +437,7 @@ static std::vector<double> results_between(Enter enter, Leave leave) {
   return all;
 }
 
-static void the_tools_floating_point_mode_changes_no_result_and_is_kept() {
+TEST(the_tools_floating_point_mode_changes_no_result_and_is_kept) {
   const std::vector<double> wanted = results_between([] {}, [] {});
   for (int rounding : {FE_UPWARD, FE_DOWNWARD, FE_TOWARDZERO}) {
     EXPECT(wanted == results_between([&] { std::fesetround(rounding); }, [] { std::fesetround(FE_TONEAREST); }));
@@ -556,7 +455,7 @@ static void the_tools_floating_point_mode_changes_no_result_and_is_kept() {
 #endif
 }
 
-static void the_largest_table_is_checked_and_baked() {
+TEST(the_largest_table_is_checked_and_baked) {
   Table table(256, numbers_of(256, red_squared));
   lutbake::Baked baked = lutbake::bake({table}, {2, 255, 256}, 1e-6);
   EXPECT(baked.table.size() == 256);
@@ -568,38 +467,7 @@ static void the_largest_table_is_checked_and_baked() {
   EXPECT(std::abs(out.g - 0.25) < 1e-7 && std::abs(out.b - 0.75) < 1e-7);
 }
 
-// The library's blocks and C++'s own are counted. They can be refused by their size, or after so many more.
-static std::atomic<long> live_blocks{0};
-static std::size_t largest_block = SIZE_MAX;
-static std::atomic<std::int64_t> grants_left{INT64_MAX};
-
-static bool is_granted(std::size_t size) { return size <= largest_block && grants_left-- > 0; }
-
-static void *counted(void *block) {
-  if (block) live_blocks++;
-  return block;
-}
-
-static const lutbake_Allocator counting_allocator = {
-    [](std::size_t size) { return is_granted(size) ? counted(std::malloc(size)) : nullptr; },
-    [](std::size_t size) { return is_granted(size) ? counted(std::calloc(1, size)) : nullptr; },
-    [](void *block, std::size_t size) { return is_granted(size) ? std::realloc(block, size) : nullptr; },
-    [](void *block) {
-      if (block) live_blocks--;
-      std::free(block);
-    },
-};
-
-// If these were inlined, gcc would warn that a block from `new` goes to `free`.
-[[gnu::noinline]] void *operator new(std::size_t size) {
-  if (void *block = counting_allocator.allocate(size)) return block;
-  throw std::bad_alloc();
-}
-
-[[gnu::noinline]] void operator delete(void *block) noexcept { counting_allocator.release(block); }
-void operator delete(void *block, std::size_t) noexcept { operator delete(block); }
-
-static void running_out_of_memory_throws_and_harms_no_table() {
+TEST(running_out_of_memory_throws_and_harms_no_table) {
   Table table(17, numbers_of(17, red_squared)), large(65, numbers_of(65, unchanged));
   largest_block = 1 << 20;
   thrown_by<std::bad_alloc>([&] { large.numbers(); });
@@ -610,7 +478,7 @@ static void running_out_of_memory_throws_and_harms_no_table() {
   EXPECT(large.numbers() == numbers_of(65, unchanged));
 }
 
-static void a_bake_that_runs_out_of_memory_gives_back_what_it_had() {
+TEST(a_bake_that_runs_out_of_memory_gives_back_what_it_had) {
   Table table(17, numbers_of(17, red_squared));
   const long before = live_blocks;
 
@@ -642,7 +510,7 @@ static void run_out_of_memory_throughout(Call call) {
   }
 }
 
-static void no_call_leaks_or_gives_a_wrong_answer_wherever_memory_runs_out() {
+TEST(no_call_leaks_or_gives_a_wrong_answer_wherever_memory_runs_out) {
   const std::vector<float> numbers = numbers_of(9, dented);
   const Table table(9, numbers);
   run_out_of_memory_throughout([&] { EXPECT(Table(9, numbers).numbers() == numbers); });
@@ -672,40 +540,4 @@ static void no_call_leaks_or_gives_a_wrong_answer_wherever_memory_runs_out() {
     auto miss = thrown_by<FootageFallsShort>([&] { bake_for_footage({table}, {2, 3}, 0, {frame, frame}, 200'000); });
     EXPECT(miss.least_tolerance == 0.25 && is_the_dents_report(miss.reports.at(1), 2));
   });
-}
-
-int main() {
-  lutbake_use_allocator(&counting_allocator);
-  a_table_keeps_its_own_copy_of_the_numbers();
-  a_damaged_table_is_refused_with_a_reason();
-  pixels_are_mapped_in_place();
-  premultiplied_pixels_are_mapped_in_place();
-  a_table_is_still_usable_after_a_move();
-  threads_share_a_table_and_a_4k_frame_of_grays_stays_gray();
-  a_stack_is_baked_in_order_and_outlived();
-  a_bake_that_fails_says_why();
-  a_bake_reports_all_of_its_worst_comparison_either_way();
-  every_table_of_a_long_stack_is_baked_even_a_repeated_one();
-  threads_bake_from_one_stack_at_the_same_time();
-  a_frame_is_compared_and_left_unchanged();
-  a_comparison_that_is_refused_says_why();
-  a_bake_for_footage_reports_on_each_frame_either_way();
-  a_bake_for_footage_reports_its_worst_gray_either_way();
-  a_bake_for_footage_that_is_refused_says_why();
-  threads_judge_one_frame_at_the_same_time();
-  a_bake_mixes_frames_of_all_three_layouts();
-  a_call_with_several_bad_arguments_is_refused_for_the_first();
-  a_wrong_layout_is_refused_with_its_number();
-  any_wrong_layout_is_named_by_every_call_whatever_else_is_wrong();
-  the_least_tolerance_arrives_exactly_even_if_a_float_cannot_hold_it();
-  a_premultiplied_4k_frame_gets_what_the_tool_made_of_it_by_hand();
-  one_pixel_too_many_fails_a_4k_frame_even_the_last_of_ten();
-  a_small_logo_in_a_clear_4k_frame_is_checked();
-  the_tools_floating_point_mode_changes_no_result_and_is_kept();
-  the_largest_table_is_checked_and_baked();
-  running_out_of_memory_throws_and_harms_no_table();
-  no_call_leaks_or_gives_a_wrong_answer_wherever_memory_runs_out();
-  a_bake_that_runs_out_of_memory_gives_back_what_it_had();
-  EXPECT(live_blocks == 0);
-  std::puts("The C++ tests passed.");
 }
