@@ -2,9 +2,9 @@
 
 part proofs/baking
 
+import ./colors { Comparison, Rgb }
 import ./interpolation { map_color }
 import ./refusals { Refusal, check_stack_and_tolerance, is_wrong, largest_of }
-import ./rgb { Comparison, Rgb }
 import ./stacks { flatten, has_neutral_grays, is_flattened }
 import ./tables { Table, TableSize }
 import ./worst_colors { comparison_at, is_genuine, keeps_look, worst_color }

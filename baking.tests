@@ -1,7 +1,7 @@
 import random
 import ./color_sets { ColorSet }
+import ./colors { Rgb, difference }
 import ./interpolation { map_color }
-import ./rgb as measuring { Rgb, difference }
 import ./samples { bump, gray, is_near, model_color, random_color, random_neutral_table }
 import ./samples { rgb, table_of }
 

@@ -3,7 +3,7 @@
 part proofs/color_sets
 
 import ./color_sets_spec { grid_point, is_12_bit_gray, is_on_grid, is_scattered, r3_point }
-import ./rgb { Rgb }
+import ./colors as rgb { Rgb }
 import ./tables
 
 // The finest grid has a point halfway between each two of the largest table's.

@@ -1,7 +1,7 @@
 // The colors on which a bake is checked, as README.md lists them. Only claims use this. It shares
 // no constant or helper with color_sets.stet, so the code can't check other colors and stay proved.
 
-import ./rgb { Rgb }
+import ./colors { Rgb }
 import ./tables { Table, TableSize }
 
 // Whether a table of this size is compared with the stack on this color.

@@ -2,13 +2,13 @@
 
 part proofs/comparing
 
+import ./colors { Comparison, Rgb, difference }
 import ./comparing_spec { applied_in_turn, are_differences, at_pixel, is_report, pixels_over }
 import ./frames { Frame, FrameFault }
 import ./frames_spec { alpha_at, has_fault, is_sound, pixels_in, visible_before, width_of }
 import ./interpolation { batch_size }
 import ./pixels { map_batch }
 import ./refusals { Refusal, check_stack_and_tolerance }
-import ./rgb { Comparison, Rgb, difference }
 import ./tables { Table }
 
 // How many pixels a frame has, how many are visible, how many are over the tolerance, and the first

@@ -1,11 +1,11 @@
 // What a frame's report has to say. Only claims use this. It reads a pixel as the claims on `apply`
 // do, and shares no counting with comparing.stet.
 
+import ./colors { Comparison, Rgb, difference }
 import ./comparing { FrameReport }
 import ./frames { Frame, Layout }
 import ./frames_spec { alpha_at, pixel, pixels_in, visible_in, width_of }
 import ./pixels_spec { applied }
-import ./rgb { Comparison, Rgb, difference }
 import ./stacks { through }
 import ./tables { Table }
 

@@ -3,6 +3,7 @@
 part proofs/footage_baking
 
 import ./baking
+import ./colors { Comparison, Rgb }
 import ./comparing { FrameReport, scan }
 import ./comparing_spec { are_reports, has_none_over, is_report, pixels_over }
 import ./footage { Footage, FootageRefusal, is_true_refusal }
@@ -12,7 +13,6 @@ import ./frames_spec { is_sound, pixels_in }
 import ./interpolation { map_color }
 import ./least_tolerance { least_for_footage }
 import ./refusals { Refusal, check_stack_and_tolerance, is_wrong, largest_of }
-import ./rgb { Comparison, Rgb }
 import ./stacks { flatten, has_neutral_grays, is_flattened }
 import ./tables { Table, TableSize }
 import ./worst_colors { is_worst_gray, worst_of_grays }

@@ -1,9 +1,9 @@
 import random
 import ./baking { bake }
+import ./colors { Rgb }
 import ./comparing { compare }
 import ./footage { BadFrame }
 import ./frames { Layout, PartialPixel }
-import ./rgb as measuring { Rgb }
 import ./samples { bump, faintly_on_the_bump, gray, model_comparisons, model_report, model_visible }
 import ./samples { on_the_bump, premultiplied_frame, random_color, random_pixels, random_table }
 import ./samples { rgb, rgb_frame, squared, table_of }

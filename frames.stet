@@ -1,8 +1,8 @@
 // How the tool's pixels lie in a buffer. No other code indexes one.
 
+import ./colors { Rgb }
 import ./frames_spec { visible_before, visible_in }
 import ./interpolation { batch_size }
-import ./rgb { Rgb }
 
 // The channels of each pixel, in order. `premultiplied` has those of `rgba`, but its color has
 // already been multiplied by its alpha. `width` is how many numbers a pixel takes.

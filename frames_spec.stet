@@ -1,9 +1,9 @@
 // Where a pixel's numbers have to be found, and which frames are sound. Only claims use this, and
 // it shares no width or offset with frames.stet.
 
+import ./colors { Rgb }
 import ./frames { Frame, FrameFault, Layout, PartialPixel }
 import ./premultiplied_spec { is_clear }
-import ./rgb { Rgb }
 
 pub spec fn alpha_at(numbers: [F32], at: Int) -> F32 { numbers.get(at + 3) else 0.0 }
 

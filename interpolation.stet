@@ -6,8 +6,8 @@
 
 part proofs/interpolation
 
+import ./colors as rgb { Rgb, are_within }
 import ./interpolation_spec { cell_of, interpolated, is_identity, offset_of }
-import ./rgb { Rgb, are_within }
 import ./tables { Table, TableSize }
 
 // Returns the color that a table turns `color` into. A channel below 0 or a NaN counts as 0, and

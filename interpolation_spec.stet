@@ -3,7 +3,7 @@
 
 part proofs/interpolation_spec
 
-import ./rgb { Rgb, are_within }
+import ./colors { Rgb, are_within }
 import ./tables { Table, TableSize }
 
 // The color that tetrahedral interpolation gives. There's a case for each tetrahedron of a cell.

@@ -2,12 +2,12 @@
 
 part proofs/least_tolerance
 
+import ./colors { Comparison }
 import ./comparing { FrameReport, scan }
 import ./comparing_spec { are_reports, pixels_over }
 import ./footage { Footage }
 import ./footage_baking_spec { suits, suits_frame }
 import ./frames { Frame }
-import ./rgb { Comparison }
 import ./tables { Table }
 import ./worst_colors { is_worst_gray }
 

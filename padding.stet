@@ -2,6 +2,7 @@
 
 part proofs/padding
 
+import ./colors { Rgb, difference }
 import ./comparing_spec { applied_in_turn, at_pixel }
 import ./footage_baking { FootageMiss, bake_for_footage }
 import ./footage_baking_spec { is_enough, suits, suits_frame }
@@ -9,7 +10,6 @@ import ./frames { Frame }
 import ./frames_spec { alpha_at, is_sound, is_visible, pixel, pixels_in }
 import ./pixels_spec { applied }
 import ./premultiplied_spec { is_clear }
-import ./rgb { Rgb, difference }
 import ./tables { Table }
 
 // Clear pixels may be added anywhere, to any of the frames. This doesn't depend on how the

@@ -1,11 +1,11 @@
 // Applies a table to the tool's pixels.
 
+import ./colors as rgb { Rgb }
 import ./frames { Frame, Layout, PartialPixel, put_color }
 import ./frames_spec { alpha_at, pixel, width_of }
 import ./interpolation { batch_size, map_colors }
 import ./pixels_spec { is_applied, is_unharmed }
 import ./premultiplied { map_premultiplied }
-import ./rgb { Rgb }
 import ./tables { Table }
 
 // Maps interleaved pixels in place, as `map_color` would, and leaves any alpha alone. A

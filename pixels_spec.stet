@@ -1,10 +1,10 @@
 // What applying a table has to do to a buffer. Only claims use this.
 
+import ./colors { Rgb }
 import ./frames { Layout }
 import ./frames_spec { alpha_at, pixel, width_of }
 import ./interpolation { map_color }
 import ./premultiplied_spec { with_alpha }
-import ./rgb { Rgb }
 import ./tables { Table }
 
 // The color that a table gives a pixel. Only a premultiplied pixel's alpha plays a part.

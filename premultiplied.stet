@@ -1,8 +1,8 @@
 // Maps colors that have already been multiplied by their alpha.
 
+import ./colors as rgb { Rgb }
 import ./interpolation { map_colors }
 import ./premultiplied_spec { with_alpha }
-import ./rgb { Rgb }
 import ./tables { Table }
 
 // Maps each of the colors in place. It's divided by its alpha, mapped, and multiplied again.

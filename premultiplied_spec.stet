@@ -3,9 +3,9 @@
 
 part proofs/premultiplied_spec
 
+import ./colors { Rgb }
 import ./interpolation { map_color }
 import ./interpolation_spec
-import ./rgb { Rgb }
 import ./tables { Table }
 
 // An alpha of 0 or less is clear, and so is a NaN.

@@ -1,10 +1,10 @@
 // Tables, colors and frames for the tests, and plain models of interpolation and of comparing.
 
 import random
+import ./colors { Comparison, Rgb }
 import ./comparing { FrameReport }
 import ./frames { Frame, Layout }
 import ./pixels { apply }
-import ./rgb { Comparison, Rgb }
 import ./tables { Table }
 
 pub type SmallSize = Int where 2 <= it <= 7

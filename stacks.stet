@@ -2,8 +2,8 @@
 
 import ./color_sets { ColorSet }
 import ./color_sets_spec { grid_point }
+import ./colors as rgb { Rgb }
 import ./interpolation { map_color, map_colors }
-import ./rgb { Rgb }
 import ./tables { Table, TableSize }
 
 // The color that comes out when the tables are applied one after another.

@@ -1,6 +1,6 @@
 // Color tables, and the check that keeps damaged ones out.
 
-import ./rgb { Rgb }
+import ./colors as rgb { Rgb }
 
 // A table has this many points on a side. The range is that of the .cube format.
 export const min_size = 2

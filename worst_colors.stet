@@ -4,8 +4,8 @@ part proofs/worst_colors
 
 import ./color_sets { ColorSet }
 import ./color_sets_spec { is_12_bit_gray, is_checked }
+import ./colors as rgb { Comparison, Rgb, difference }
 import ./interpolation { batch_size, map_color, map_colors }
-import ./rgb { Comparison, Rgb, difference }
 import ./stacks { map_through, through }
 import ./tables { Table, TableSize }
 

@@ -49,7 +49,7 @@ pub proof fn matches_at_own_size(stack: [Table], tolerance: F64) {
 pub proof fn differs_by_nothing(color: Rgb) {
   require color.is_finite()
 
-  claim rgb.difference(color, color) == 0.0
+  claim colors.difference(color, color) == 0.0
 }
 
 // A table's entries decide what it makes of every color.
