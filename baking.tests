@@ -2,8 +2,8 @@ import random
 import ./color_sets { ColorSet }
 import ./colors { Rgb, difference }
 import ./interpolation { map_color }
-import ./samples { bump, gray, is_near, model_color, random_color, random_neutral_table }
-import ./samples { rgb, table_of }
+import ./models { model_color }
+import ./samples { bump, gray, is_near, random_color, random_neutral_table, rgb, table_of }
 
 // A table of n points misses x * x by 1 / (2n - 2)^2, in the middle of each cell.
 fn squared() -> Table {

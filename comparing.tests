@@ -1,8 +1,9 @@
 import random
 import ./frames { Layout, PartialPixel }
-import ./samples { SmallSize, bump, faintly_on_the_bump, model_comparisons, model_report }
-import ./samples { model_visible, negative, on_the_bump, premultiplied_frame, random_pixels }
-import ./samples { random_table, rgb, rgb_frame, squared, table_of }
+import ./models { model_comparisons, model_report, model_visible }
+import ./samples { SmallSize, bump, faintly_on_the_bump, negative, on_the_bump }
+import ./samples { premultiplied_frame, random_pixels, random_table, rgb, rgb_frame, squared }
+import ./samples { table_of }
 
 fn identity() -> Table { table_of(2, color => color) }
 

@@ -4,9 +4,9 @@ import ./colors { Rgb }
 import ./comparing { compare }
 import ./footage { BadFrame }
 import ./frames { Layout, PartialPixel }
-import ./samples { bump, faintly_on_the_bump, gray, model_comparisons, model_report, model_visible }
-import ./samples { on_the_bump, premultiplied_frame, random_color, random_pixels, random_table }
-import ./samples { rgb, rgb_frame, squared, table_of }
+import ./models { model_comparisons, model_report, model_visible }
+import ./samples { bump, faintly_on_the_bump, gray, on_the_bump, premultiplied_frame, random_color }
+import ./samples { random_pixels, random_table, rgb, rgb_frame, squared, table_of }
 
 fn black(pixels: Size) -> List<F32> { List.filled(3 * pixels, F32(0)) }
 

@@ -1,6 +1,7 @@
 import random
-import ./samples { SmallSize, gray, is_near, model_color, random_color, random_neutral_table }
-import ./samples { random_table, rgb, table_of }
+import ./models { model_color }
+import ./samples { SmallSize, gray, is_near, random_color, random_neutral_table, random_table, rgb }
+import ./samples { table_of }
 
 test "it's tetrahedral, and not trilinear" {
   // Only white is lit, so its weight shows: the least channel, and not the product of all three.

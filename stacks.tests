@@ -1,7 +1,7 @@
 import random
 import ./interpolation { map_color }
-import ./samples { SmallSize, gray, is_near, model_color, random_neutral_table, random_table }
-import ./samples { rgb, table_of }
+import ./models { model_color }
+import ./samples { SmallSize, gray, is_near, random_neutral_table, random_table, rgb, table_of }
 
 test "the tables apply in order, and each clamps what it's given" {
   brighter = table_of(2, color => rgb(color.r * 2.0, color.g * 2.0, color.b * 2.0))
