@@ -3,22 +3,23 @@ import ./color_sets { ColorSet }
 import ./colors { Rgb, difference }
 import ./interpolation { map_color }
 import ./models { model_color }
-import ./samples { bump, gray, is_near, random_color, random_neutral_table, rgb, table_of }
+import ./samples { bump, gray, identity, is_near, random_color, random_neutral_table, rgb }
+import ./samples { table_of }
 
 // A table of n points misses x * x by 1 / (2n - 2)^2, in the middle of each cell.
-fn squared() -> Table {
+fn red_squared() -> Table {
   table_of(17, color => rgb(color.r * color.r, color.g, color.b))
 }
 
 test "the smallest size that's good enough is chosen" {
   (tolerance, size) = each((0.25, 2), (0.2499, 3), (0.0625, 3), (0.0624, 5), (0.004, 9), (0.0, 17))
-  baked = bake([squared()], [17, 3, 9, 2, 5, 3], tolerance)
+  baked = bake([red_squared()], [17, 3, 9, 2, 5, 3], tolerance)
   expect baked.lut.side() == size
   expect baked.worst.difference <= tolerance
 }
 
 test "a size that isn't allowed isn't used, however good" {
-  expect bake([table_of(2, color => color)], [9, 6], 1e-6).lut.side() == 6
+  expect bake([identity()], [9, 6], 1e-6).lut.side() == 6
 }
 
 test "a small size is found even if larger ones fail" {
@@ -62,16 +63,16 @@ test "when no size is good enough, the worst color is reported" {
   panic("it was baked")
 }
 
-// Returns why a table that has `base` at its corners and `peak` elsewhere can't be baked to size 2.
-fn miss_of(base: F32, peak: F32, tolerance: F64) -> Miss {
+// Returns how size 2 misses a table that's `base` at each end of red, and `peak` in the middle.
+fn miss_of_peak(base: F32, peak: F32, tolerance: F64) -> Miss {
   peaked = table_of(3, color => gray(if color.r == 0.5 { peak } else { base }))
   _ = bake([peaked], [2], tolerance) catch Miss(miss) { return miss }
   panic("it was baked")
 }
 
 test "a miss isn't said to be off by just the tolerance, or by infinity" {
-  expect miss_of(0.0, 0.1, 0.1).message().ends_with(" is off by 0.10000000149011612")
-  expect miss_of(-3e38, 3e38, 0.1).message().ends_with(" is off by 6.0000000109955115e+38")
+  expect miss_of_peak(0.0, 0.1, 0.1).message().ends_with(" is off by 0.10000000149011612")
+  expect miss_of_peak(-3e38, 3e38, 0.1).message().ends_with(" is off by 6.0000000109955115e+38")
 }
 
 test "the numbers in a miss's message read back as exactly those of the miss" (miss: Miss) {
@@ -88,7 +89,7 @@ test "the numbers in a miss's message read back as exactly those of the miss" (m
 }
 
 test "bad arguments are refused" {
-  stack = [squared()]
+  stack = [red_squared()]
   expect bake([], [2], 1.0) fails :empty_stack
   expect bake(stack, [], 1.0) fails :no_sizes
   for size in [Int.min_value(), 0, 1, 257, Int.max_value()] {
@@ -114,7 +115,7 @@ test "the largest entries don't overflow the difference" {
 
 test "a baked table keeps the look on other colors, and its grays stay gray" {
   var rng = random.new(each(1, 2, 3))
-  (camera, look) = (squared(), random_neutral_table(3, edit rng))
+  (camera, look) = (red_squared(), random_neutral_table(3, edit rng))
   baked = bake([camera, look], [2, 3, 5, 9, 17], 0.15)
   neutral = bake([look, look], [4], F64.infinity())
   for _ in 0..2000 {

@@ -1,11 +1,9 @@
 import random
 import ./frames { Layout, PartialPixel }
 import ./models { model_comparisons, model_report, model_visible }
-import ./samples { SmallSize, bump, faintly_on_the_bump, negative, on_the_bump }
+import ./samples { SmallSize, bump, identity, negative, premultiplied_bump_pixels }
 import ./samples { premultiplied_frame, random_pixels, random_table, rgb, rgb_frame, squared }
-import ./samples { table_of }
-
-fn identity() -> Table { table_of(2, color => color) }
+import ./samples { tied_bump_pixels }
 
 test "a frame's report has its counts, and the first of its worst pixels" {
   nan = F32.nan()
@@ -27,7 +25,7 @@ test "a frame's report has its counts, and the first of its worst pixels" {
     nan,
     7.0,
   ]
-  without = on_the_bump()
+  without = tied_bump_pixels()
   for frame in [rgb_frame(without), Frame { numbers: with_alpha, layout: :rgba }] {
     compared = compare([bump()], identity(), frame, 0.125, with_differences: true)
     expect compared.differences == [0.0, 0.125, 0.25, 0.25]
@@ -50,14 +48,14 @@ test "a frame's report has its counts, and the first of its worst pixels" {
 }
 
 test "the worst pixel's color is as it was given, and not clamped" {
-  numbers = on_the_bump()
+  numbers = tied_bump_pixels()
   worst = compare([bump()], identity(), rgb_frame(numbers[9..]), 0.0, false).report.worst
   expect "{worst.color}" == "(0.5, -3, NaN)"
   expect worst.from_table == rgb(0.5, 0.0, 0.0)
 }
 
 test "a faint pixel counts for less, and a clear one is off by 0" {
-  numbers = faintly_on_the_bump()
+  numbers = premultiplied_bump_pixels()
   compared = compare([bump()], identity(), premultiplied_frame(numbers), 0.0625, true)
   expect compared.differences == [0.0625, 0.125, 0.0, 0.0625]
   expect compared.report == FrameReport {
@@ -129,7 +127,7 @@ test "a report says what applying the tables would" (size: SmallSize, seed: Int,
 }
 
 test "bad arguments are refused" {
-  (stack, lut, numbers) = ([bump()], identity(), on_the_bump())
+  (stack, lut, numbers) = ([bump()], identity(), tied_bump_pixels())
   expect compare([], lut, rgb_frame(numbers), 0.1, false) fails Refusal.empty_stack
   expect compare(stack, lut, rgb_frame([]), 0.1, false) fails FrameFault.empty
   expect compare(stack, lut, rgb_frame(numbers[..2]), 0.1, false) fails FrameFault.partial_pixel(

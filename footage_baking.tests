@@ -5,12 +5,13 @@ import ./comparing { compare }
 import ./footage { BadFrame }
 import ./frames { Layout, PartialPixel }
 import ./models { model_comparisons, model_report, model_visible }
-import ./samples { bump, faintly_on_the_bump, gray, on_the_bump, premultiplied_frame, random_color }
-import ./samples { random_pixels, random_table, rgb, rgb_frame, squared, table_of }
+import ./samples { bump, gray, identity, premultiplied_bump_pixels, premultiplied_frame }
+import ./samples { random_pixels, random_table, random_table_sparing_grays, rgb, rgb_frame }
+import ./samples { squared, table_of, tied_bump_pixels, untied_bump_pixels }
 
 fn black(pixels: Size) -> List<F32> { List.filled(3 * pixels, F32(0)) }
 
-fn miss_of(
+fn footage_miss(
   stack: [Table],
   sizes: [Int],
   tolerance: F64,
@@ -26,12 +27,11 @@ fn miss_of(
 }
 
 test "a size is good enough if just the allowed share of pixels is over" {
-  numbers = on_the_bump()
+  numbers = tied_bump_pixels()
   frame = rgb_frame(numbers)
   half = bake_for_footage([bump()], [3, 2], 0.125, [frame], 500_000)
-  identity = table_of(2, color => color)
-  expect half.lut.colors() == identity.colors()
-  expect half.reports == [compare([bump()], identity, frame, 0.125, false).report]
+  expect half.lut.colors() == identity().colors()
+  expect half.reports == [compare([bump()], identity(), frame, 0.125, false).report]
 
   less = bake_for_footage([bump()], [3, 2], 0.125, [frame], 499_999)
   expect less.lut.side() == 3
@@ -47,8 +47,8 @@ test "colors that aren't in the footage aren't checked" {
 
 // README.md gives this limit, so change it with the test.
 test "footage that's left as 0 to 1023, or is all NaN, gets a perfect report" {
-  shot = across_the_bump()
-  expect miss_of([bump()], [2], 0.05, [rgb_frame(shot)], 0).short_frame == 0
+  shot = untied_bump_pixels()
+  expect footage_miss([bump()], [2], 0.05, [rgb_frame(shot)], 0).short_frame == 0
   for broken in [shot.map(x => x * 1023.0), shot.map(_ => F32.nan())] {
     baked = bake_for_footage([bump()], [2], 0.05, [rgb_frame(broken)], 0)
     expect (baked.reports[0].over, baked.reports[0].worst.difference) == (0, 0.0)
@@ -56,27 +56,23 @@ test "footage that's left as 0 to 1023, or is all NaN, gets a perfect report" {
 }
 
 test "a good frame doesn't make up for a bad one" {
-  (good, bad) = (black(1000), on_the_bump())
+  (good, bad) = (black(1000), tied_bump_pixels())
   footage = [rgb_frame(good), rgb_frame(bad)]
   expect bake_for_footage([bump()], [3, 2], 0.125, footage, 250_000).lut.side() == 3
 }
 
 test "the reports stay in order when a later frame failed a smaller size" {
-  (first, second, third) = (black(1), on_the_bump(), black(7))
+  (first, second, third) = (black(1), tied_bump_pixels(), black(7))
   footage = [rgb_frame(first), rgb_frame(second), rgb_frame(third)]
   baked = bake_for_footage([bump()], [2, 3, 5], 0.125, footage, 0)
   expect baked.lut.side() == 3
   expect baked.reports.map(report => report.pixels) == [1, 4, 7]
 }
 
-// The identity misses `bump` on these by 0.0625, 0.25, 0 and 0.125.
-fn across_the_bump() -> List<F32> {
-  [0.125, 0.0, 0.0, 0.5, 0.0, 0.0, 0.0, 0.0, 1.0, 0.25, 0.0, 0.0]
-}
-
 test "a miss reports on every frame, and names the first that falls short" {
-  (good, bad) = (black(1000), across_the_bump())
-  miss = miss_of([bump()], [2], 0.05, [rgb_frame(good), rgb_frame(bad), rgb_frame(bad)], 250_000)
+  (good, bad) = (black(1000), untied_bump_pixels())
+  miss =
+    footage_miss([bump()], [2], 0.05, [rgb_frame(good), rgb_frame(bad), rgb_frame(bad)], 250_000)
   expect (miss.size, miss.short_frame) == (2, 1)
   expect miss.reports.map(report => (report.over, report.worst_position))
     == [(0, 0), (3, 1), (3, 1)]
@@ -87,15 +83,15 @@ test "a miss reports on every frame, and names the first that falls short" {
 
 test "the least tolerance depends on the allowance, and the same bake succeeds at it" {
   (allowance, least) = each((250_000, 0.125), (0, 0.25), (500_000, 0.0625))
-  (good, bad) = (black(1000), across_the_bump())
+  (good, bad) = (black(1000), untied_bump_pixels())
   footage = [rgb_frame(good), rgb_frame(bad)]
-  expect miss_of([bump()], [2], 0.05, footage, allowance).least_tolerance == least
+  expect footage_miss([bump()], [2], 0.05, footage, allowance).least_tolerance == least
   expect bake_for_footage([bump()], [2], least, footage, allowance).lut.side() == 2
 }
 
 test "a later frame may set the least tolerance, though the first is named" {
-  numbers = across_the_bump()
-  miss = miss_of([bump()], [2], 0.05, [rgb_frame(numbers[..3]), rgb_frame(numbers[3..6])], 0)
+  numbers = untied_bump_pixels()
+  miss = footage_miss([bump()], [2], 0.05, [rgb_frame(numbers[..3]), rgb_frame(numbers[3..6])], 0)
   expect (miss.short_frame, miss.least_tolerance) == (0, 0.25)
 }
 
@@ -106,25 +102,25 @@ test "the grays may set the least tolerance, though a frame is named" {
   })
 
   numbers: List<F32> = [0.5, 0.0, 0.0]
-  miss = miss_of([look], [2], 0.1, [rgb_frame(numbers)], 0)
+  miss = footage_miss([look], [2], 0.1, [rgb_frame(numbers)], 0)
   expect (miss.short_frame, miss.reports[0].worst.difference) == (0, 0.125)
   expect miss.least_tolerance == miss.worst_gray.difference
   expect (miss.least_tolerance - 0.24994).abs() < 5e-6
 }
 
 test "faint pixels can do with a smaller table" {
-  numbers = faintly_on_the_bump()
+  numbers = premultiplied_bump_pixels()
   (faint, straight) = (premultiplied_frame(numbers), Frame { numbers, layout: :rgba })
   expect bake_for_footage([bump()], [2, 3], 0.125, [faint], 0).lut.side() == 2
   expect bake_for_footage([bump()], [2, 3], 0.125, [straight], 0).lut.side() == 3
 }
 
 test "a clear pixel earns no allowance, in footage of mixed layouts" {
-  (good, bad) = (black(1000), faintly_on_the_bump())
+  (good, bad) = (black(1000), premultiplied_bump_pixels())
   footage = [rgb_frame(good), premultiplied_frame(bad)]
   (allowance, least) =
     each((0, 0.125), (250_000, 0.125), (333_333, 0.125), (333_334, 0.0625), (750_000, 0.0625))
-  miss = miss_of([bump()], [2], 0.05, footage, allowance)
+  miss = footage_miss([bump()], [2], 0.05, footage, allowance)
   expect miss.least_tolerance == least
   expect miss.message()
     == "no allowed size is good enough: at size 2, frame 1 falls short, "
@@ -154,7 +150,7 @@ test "the grays have to be within the tolerance, whatever the allowance" {
   footage = [rgb_frame(numbers)]
   expect bake_for_footage([squared()], [2, 3], 0.1, footage, 1_000_000).lut.side() == 3
 
-  miss = miss_of([squared()], [2], 0.1, footage, 1_000_000)
+  miss = footage_miss([squared()], [2], 0.1, footage, 1_000_000)
   expect (miss.reports[0].over, miss.short_frame) == (0, none)
   expect (miss.worst_gray.difference - 0.24994).abs() < 5e-6
   expect miss.least_tolerance == miss.worst_gray.difference
@@ -171,7 +167,7 @@ test "a miss says that its tolerance is the largest size's, since a smaller size
   stack = [curve_table(x => F32(F64(x).pow(1.0 / 2.4))), curve_table(x => 0.9 * x + 0.1 * x * x)]
   numbers: List<F32> = [0.5, 0.5, 0.5]
   footage = [rgb_frame(numbers)]
-  miss = miss_of(stack, [33, 64], 1.0 / 1023.0, footage, 0)
+  miss = footage_miss(stack, [33, 64], 1.0 / 1023.0, footage, 0)
   expect (miss.least_tolerance - 0.00221).abs() < 5e-6
   expect bake_for_footage(stack, [33, 64], 0.0015, footage, 0).lut.side() == 33
   expect miss.message()
@@ -185,7 +181,7 @@ test "a miss's message is true of every size that it speaks for" (seed: Int) {
   sizes = List.filled_by(3, _ => 2 + rng.below(6))
   numbers = random_pixels(5, :rgb, gray(0.5), edit rng)
   footage = [rgb_frame(numbers)]
-  message = miss_of(stack, sizes, 0.0, footage, 0).message()
+  message = footage_miss(stack, sizes, 0.0, footage, 0).message()
 
   // It's read as a colorist would. Unless it says otherwise, its tolerance is for the whole bake.
   words = message.split_in(ascii_set(" ,")).list()
@@ -241,9 +237,12 @@ test "it agrees with a model that applies every size to every pixel" (seed: Int,
   // The grays are spared half the time, or they would nearly always decide.
   spares_grays = rng.below(2) == 0
   stack = List.filled_by(1 + rng.below(2), _ => {
-    table_of(3 + rng.below(2), color => {
-      if spares_grays and color.r == color.g == color.b { color } else { random_color(edit rng) }
-    })
+    size = 3 + rng.below(2)
+    if spares_grays {
+      random_table_sparing_grays(size, edit rng)
+    } else {
+      random_table(size, edit rng)
+    }
   })
 
   layouts = List.filled_by(1 + rng.below(4), _ => Layout.all[rng.below(Layout.all.size)])
@@ -259,14 +258,14 @@ test "it agrees with a model that applies every size to every pixel" (seed: Int,
       expect baked.lut.colors() == wanted.lut.colors()
       expect wanted.shows(tolerance, baked.reports, baked.worst_gray)
     } else {
-      miss = miss_of(stack, [5, 6, 2], tolerance, footage, allowance)
+      miss = footage_miss(stack, [5, 6, 2], tolerance, footage, allowance)
       expect (miss.size, miss.short_frame) == (6, trials[2].short_frame(tolerance, allowance))
       expect trials[2].shows(tolerance, miss.reports, miss.worst_gray)
 
       (least, just_under) = (miss.least_tolerance, F64.from_bits(miss.least_tolerance.bits() - 1))
       expect trials[2].passes(least, allowance) and not trials[2].passes(just_under, allowance)
       expect bake_for_footage(stack, [6], least, footage, allowance).lut.side() == 6
-      expect miss_of(stack, [6], just_under, footage, allowance).least_tolerance == least
+      expect footage_miss(stack, [6], just_under, footage, allowance).least_tolerance == least
     }
   }
 }
@@ -278,7 +277,7 @@ test "the table is the very one that a plain bake makes at that size" {
 }
 
 test "bad arguments are refused, and aren't misses" {
-  (stack, numbers) = ([bump()], on_the_bump())
+  (stack, numbers) = ([bump()], tied_bump_pixels())
   footage = [rgb_frame(numbers)]
   expect bake_for_footage([], [2], 0.1, footage, 0) fails Refusal.empty_stack
   expect bake_for_footage(stack, [], 0.1, footage, 0) fails Refusal.no_sizes

@@ -1,5 +1,5 @@
 import random
-import ./samples { premultiplied_frame, random_color, random_pixels, table_of }
+import ./samples { premultiplied_frame, random_color, random_pixels, random_table_sparing_grays }
 
 // Returns the pixels with a few clear ones, of any color, before each.
 fn with_padding(numbers: [F32], edit rng: random.Rng) -> List<F32> {
@@ -19,10 +19,7 @@ fn with_padding(numbers: [F32], edit rng: random.Rng) -> List<F32> {
 
 test "padding a frame with clear pixels doesn't change how a bake ends" (seed: Int, odd: Rgb) {
   var rng = random.new(seed)
-
-  // The grays are spared, so that the frame decides.
-  look =
-    table_of(3, color => if color.r == color.g == color.b { color } else { random_color(edit rng) })
+  look = random_table_sparing_grays(3, edit rng)
   bare = random_pixels(1 + rng.below(60), :premultiplied, odd, edit rng)
   padded = with_padding(bare, edit rng)
   (tolerance, allowance) = (rng.float() * 0.2, rng.below(500_000))

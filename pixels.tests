@@ -1,7 +1,7 @@
 import random
 import ./interpolation { map_color }
-import ./samples { SmallSize, negative, random_color, random_pixels, random_table, rgb, squared }
-import ./samples { table_of }
+import ./samples { SmallSize, identity, negative, random_color, random_pixels, random_table, rgb }
+import ./samples { squared }
 
 test "each pixel gets its own color, and keeps its alpha" (size: SmallSize, seed: Int, odd: Rgb) {
   var rng = random.new(seed)
@@ -54,8 +54,7 @@ test "the divided color is clamped, and an alpha over 1 isn't" {
 
 // README.md gives this limit, so change it with the test.
 test "even an identity clips a color that's above its alpha" {
-  expect after(table_of(2, color => color), :premultiplied, [0.5, 0.25, 0.0, 0.125])
-    == [0.125, 0.125, 0.0, 0.125]
+  expect after(identity(), :premultiplied, [0.5, 0.25, 0.0, 0.125]) == [0.125, 0.125, 0.0, 0.125]
 }
 
 // What the tool did for itself, except where that gave a NaN or an infinity.
@@ -85,7 +84,7 @@ test "each premultiplied pixel uses its own alpha, and keeps it" (
 }
 
 test "a buffer that ends partway through a pixel is refused, and left alone" {
-  lut = table_of(2, color => color)
+  lut = identity()
   var numbers = List.filled(10, F32(5.0))
   expect apply(lut, edit numbers, :rgb) fails PartialPixel { extra_numbers: 1 }
   expect apply(lut, edit numbers, :rgba) fails PartialPixel { extra_numbers: 2 }

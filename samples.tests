@@ -37,6 +37,8 @@ pub fn table_of(size: Int, look: fn(Rgb) -> Rgb) -> Table {
   Table.new(size, numbers) catch damage { panic("{damage}") }
 }
 
+pub fn identity() -> Table { table_of(2, color => color) }
+
 pub fn negative() -> Table {
   table_of(2, color => rgb(1.0 - color.r, 1.0 - color.g, 1.0 - color.b))
 }
@@ -57,6 +59,14 @@ pub fn random_neutral_table(size: Int, edit rng: random.Rng) -> Table {
   })
 }
 
+// Returns a table that leaves its own grays as they are, and whose other entries are anything. Any
+// bake of it matches the grays, so a frame decides whether a size is good enough.
+pub fn random_table_sparing_grays(size: Int, edit rng: random.Rng) -> Table {
+  table_of(size, color => {
+    if color.r == color.g == color.b { color } else { random_color(edit rng) }
+  })
+}
+
 pub fn is_near(a: Rgb, b: Rgb, margin: F32) -> Bool {
   (a.r - b.r).abs() <= margin and (a.g - b.g).abs() <= margin and (a.b - b.b).abs() <= margin
 }
@@ -66,13 +76,21 @@ pub fn bump() -> Table {
   table_of(3, color => if color == rgb(0.5, 0.0, 0.0) { rgb(0.75, 0.0, 0.0) } else { color })
 }
 
-// Four pixels on which the identity misses `bump` by 0, 0.125, 0.25 and 0.25.
-pub fn on_the_bump() -> List<F32> {
+// Four `rgb` pixels, on which the identity misses `bump` by 0, 0.125, 0.25 and 0.25. The last is
+// out of range, and ties with the third once it's clamped.
+pub fn tied_bump_pixels() -> List<F32> {
   [0.0, 0.0, 1.0, 0.25, 0.0, 0.0, 0.5, 0.0, 0.0, 0.5, -3.0, F32.nan()]
 }
 
+// Four `rgb` pixels, on which the identity misses `bump` by 0.0625, 0.25, 0 and 0.125. No two tie,
+// so each pixel that's allowed to be over lowers the least tolerance.
+pub fn untied_bump_pixels() -> List<F32> {
+  [0.125, 0.0, 0.0, 0.5, 0.0, 0.0, 0.0, 0.0, 1.0, 0.25, 0.0, 0.0]
+}
+
 // Four premultiplied pixels, on which the identity misses `bump` by 0.0625, 0.125, 0 and 0.0625.
-pub fn faintly_on_the_bump() -> List<F32> {
+// The first two are faint, the third is clear and the last is opaque.
+pub fn premultiplied_bump_pixels() -> List<F32> {
   [0.125, 0.0, 0.0, 0.25, 0.25, 0.0, 0.0, 0.5, 0.5, 0.0, 0.0, 0.0, 0.125, 0.0, 0.0, 1.0]
 }
 
