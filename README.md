@@ -61,14 +61,25 @@ table.apply(title.data(), title.size(), lutbake::Layout::premultiplied);
 That divides each color by its alpha, maps it like any other, and multiplies the result by the alpha. Each quotient and product is a float. The alpha itself is never changed. It typically takes 10 to 20% longer than `rgba`, and so do comparing and baking for such frames.
 
 - **A pixel whose alpha is 0 or less is clear,** and becomes (0, 0, 0) through any table. So a look that lifts black doesn't fog the picture underneath.
-- **A glow is lost.** It has color but an alpha of 0, so it's clear too.
+- **A glow is lost.** It has color but an alpha of 0, so it's clear too. Any other color above its alpha is [clipped](#values-that-are-clipped).
 - **An alpha over 1** is used as it is.
 - **A color never becomes NaN or infinite.** A NaN alpha counts as 0, and an infinite one as the largest float of its sign. A product that would overflow stops at the largest float of its sign.
 
-## Where a bake's check stops
+## Limits
+### Values that are clipped
+**Values over 1 are clipped between tables, and the bake doesn't report it.** Each table clamps what it's given, and the bake compares its table with the stack as it is, clipping included. A 2-point table of 4x and then one of x / 4 bake to size 5, of sizes 2 and 5, with a worst difference of 0. Yet that table turns white into a gray of 0.25. A stack with a linear or HDR stage loses its highlights in this way, unless the tool scales that stage to fit 0 to 1.
+
+**Any premultiplied color above its alpha is clipped,** and not just a glow whose alpha is 0. Dividing by alpha takes such a channel over 1, where it's clamped. So even an identity turns the pixel (0.5, 0.25, 0, 0.125) into (0.125, 0.125, 0, 0.125), and an orange glow becomes a faint yellow.
+
+### Shadows in linear light
+**The tolerance is loose in the shadows if a stack ends in linear light.** It's the same amount at every level, and linear shadows are tiny numbers. A 65-point table of x^2.4 bakes to size 17, of sizes 17, 33 and 65, at a tolerance of 2/1023. That table turns a gray of 1/64 into about 0.000322, which is seven times the stack's 0.000046.
+
+### Where a bake's check stops
 **The tolerance holds only on the checked colors. Nothing limits how far off another color can be,** and the worst color that a bake reports is just the worst of those.
 
-Every entry of the stack's first table is reached, but a bake doesn't search backward for the colors that land on a later table's grid points. A later table sees the checked colors only after the earlier tables have moved them, so they can miss its grid points, and a narrow feature there can go unseen. That's likeliest after a table that adds contrast, which spreads the checked colors apart.
+Even a smooth stack can go a little over the tolerance on colors that aren't checked. The demo's first stack bakes to size 33 at a tolerance of 0.46/1023, and the 8-bit color (19, 83, 11) is then off by 0.467/1023.
+
+A narrow feature can be off by far more. Every entry of the stack's first table is reached, but a bake doesn't search backward for the colors that land on a later table's grid points. A later table sees the checked colors only after the earlier tables have moved them, so they can miss its grid points, and a narrow feature there can go unseen. That's likeliest after a table that adds contrast, which spreads the checked colors apart.
 
 For example, take a 33-point table of clamp(0.5 + 2(x - 0.5)) on each channel, and then a 65-point identity with 0.1 added to red at grid point (21, 33, 41). With sizes 17, 33 and 65 and a tolerance of 1/1023, the bake gives size 17 and a worst difference of 0. Yet the color (0.4140625, 0.5078125, 0.5703125) is off by 0.1, which is about 100 times the tolerance.
 

@@ -3,8 +3,8 @@ import ./color_sets { ColorSet }
 import ./colors { Rgb, difference }
 import ./interpolation { map_color }
 import ./models { model_color }
-import ./samples { bump, gray, identity, is_near, random_color, random_neutral_table, rgb }
-import ./samples { table_of }
+import ./samples { bump, curve_table, gray, identity, is_near, random_color, random_neutral_table }
+import ./samples { rgb, table_of }
 
 // A table of n points misses x * x by 1 / (2n - 2)^2, in the middle of each cell.
 fn red_squared() -> Table {
@@ -187,8 +187,8 @@ fn doubled(channel: F32) -> F32 { (0.5 + 2.0 * (channel - 0.5)).clamp(0.0, 1.0) 
 
 // README.md gives this limit, so change it with the test.
 test "a value over 1 is clipped between tables, and the bake doesn't report it" {
-  brighter = table_of(2, color => rgb(color.r * 4.0, color.g * 4.0, color.b * 4.0))
-  darker = table_of(2, color => rgb(color.r / 4.0, color.g / 4.0, color.b / 4.0))
+  brighter = curve_table(2, x => x * 4.0)
+  darker = curve_table(2, x => x / 4.0)
   baked = bake([brighter, darker], [2, 5], 0.0)
   expect (baked.lut.side(), baked.worst.difference) == (5, 0.0)
   expect map_color(baked.lut, gray(1.0)) == gray(0.25)
@@ -197,11 +197,27 @@ test "a value over 1 is clipped between tables, and the bake doesn't report it" 
 
 // README.md gives this limit, so change it with the test.
 test "the tolerance is loose in the shadows if a stack ends in linear light" {
-  linear = table_of(65, color => rgb(light(color.r), light(color.g), light(color.b)))
+  linear = curve_table(65, x => F32(F64(x).pow(2.4)))
   baked = bake([linear], [17, 33, 65], 2.0 / 1023.0)
   expect baked.lut.side() == 17
   expect is_near(map_color(baked.lut, gray(1.0 / 64.0)), gray(0.000322), 5e-7)
   expect is_near(map_color(linear, gray(1.0 / 64.0)), gray(0.000046), 5e-7)
 }
 
-fn light(signal: F32) -> F32 { F32(F64(signal).pow(2.4)) }
+// README.md gives this limit, for the demo's first stack, so change it with the test.
+test "even a smooth stack can go a little over the tolerance on a color that isn't checked" {
+  camera = curve_table(33, x => x * x * (3.0 - 2.0 * x))
+  film = table_of(17, color => {
+    level = 0.25 * color.r + 0.625 * color.g + 0.125 * color.b
+    muted = [color.r, color.g, color.b].map(x => level + (x - level) * (0.9 - 0.4 * level))
+    rgb(muted[0], muted[1], muted[2])
+  })
+
+  screen = curve_table(33, x => F32(F64(x).pow(2.4 / 2.2)))
+  baked = bake([camera, film, screen], [9, 17, 33, 65], 0.46 / 1023.0)
+  expect baked.lut.side() == 33
+
+  green = rgb(19.0 / 255.0, 83.0 / 255.0, 11.0 / 255.0)
+  wanted = map_color(screen, map_color(film, map_color(camera, green)))
+  expect (difference(wanted, map_color(baked.lut, green)) * 1023.0 - 0.467).abs() < 0.0005
+}

@@ -5,9 +5,9 @@ import ./comparing { compare }
 import ./footage { BadFrame }
 import ./frames { Layout, PartialPixel }
 import ./models { model_comparisons, model_report, model_visible }
-import ./samples { bump, gray, identity, premultiplied_bump_pixels, premultiplied_frame }
-import ./samples { random_pixels, random_table, random_table_sparing_grays, rgb, rgb_frame }
-import ./samples { squared, table_of, tied_bump_pixels, untied_bump_pixels }
+import ./samples { bump, curve_table, gray, identity, premultiplied_bump_pixels }
+import ./samples { premultiplied_frame, random_pixels, random_table, random_table_sparing_grays }
+import ./samples { rgb, rgb_frame, squared, table_of, tied_bump_pixels, untied_bump_pixels }
 
 fn black(pixels: Size) -> List<F32> { List.filled(3 * pixels, F32(0)) }
 
@@ -159,12 +159,11 @@ test "the grays have to be within the tolerance, whatever the allowance" {
       + "and the least tolerance that would do at that size is {miss.worst_gray.difference}"
 }
 
-fn curve_table(curve: fn(F32) -> F32) -> Table {
-  table_of(33, color => rgb(curve(color.r), curve(color.g), curve(color.b)))
-}
-
 test "a miss says that its tolerance is the largest size's, since a smaller size may need less" {
-  stack = [curve_table(x => F32(F64(x).pow(1.0 / 2.4))), curve_table(x => 0.9 * x + 0.1 * x * x)]
+  stack = [
+    curve_table(33, x => F32(F64(x).pow(1.0 / 2.4))),
+    curve_table(33, x => 0.9 * x + 0.1 * x * x),
+  ]
   numbers: List<F32> = [0.5, 0.5, 0.5]
   footage = [rgb_frame(numbers)]
   miss = footage_miss(stack, [33, 64], 1.0 / 1023.0, footage, 0)

@@ -37,6 +37,11 @@ pub fn table_of(size: Int, look: fn(Rgb) -> Rgb) -> Table {
   Table.new(size, numbers) catch damage { panic("{damage}") }
 }
 
+// Returns the table that puts each channel through `curve` by itself.
+pub fn curve_table(size: Int, curve: fn(F32) -> F32) -> Table {
+  table_of(size, color => rgb(curve(color.r), curve(color.g), curve(color.b)))
+}
+
 pub fn identity() -> Table { table_of(2, color => color) }
 
 pub fn negative() -> Table {
