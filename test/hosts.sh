@@ -1,5 +1,6 @@
 #!/bin/sh
-# Builds the library for C++, and runs the C++ tests and the demo on it. It runs in the package's folder.
+# Builds the library for C++, and runs the C++ tests, the demo and README.md's examples on it. It
+# runs in the package's folder.
 set -eu
 
 stet build --lib c lutbake.stet -o dist/c
@@ -45,3 +46,19 @@ dist/tests
 
 build demo hosts/cpp/demo.cpp
 dist/demo
+
+# Prints block number $2 of those in README.md that are marked as $1.
+readme_block() {
+  awk -v mark="\`\`\`$1" -v wanted="$2" '
+    $0 == "```" { is_inside = 0 }
+    is_inside { print }
+    $0 == mark { is_inside = ++count == wanted }' README.md
+}
+
+# Each example is a whole program, and has to print just what README.md shows after it.
+for number in $(seq "$(grep -c '^```cpp$' README.md)"); do
+  readme_block cpp "$number" > dist/example.cpp
+  build example dist/example.cpp
+  dist/example > dist/example.txt
+  readme_block text "$number" | diff - dist/example.txt
+done
