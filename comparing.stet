@@ -77,9 +77,9 @@ pub fn scan(
   var done: Size = 0, visible: Size = 0, over: Size = 0, worst_position: Size = 0, most = 0.0
   while done < total and over <= give_up_over {
     // The counts, the worst pixel and the differences are right for the pixels that are done.
+    invariant is_worst_before(stack, lut, frame, done, worst_position, most)
     invariant done <= total and over == over_before(stack, lut, frame, tolerance, done)
     invariant visible == visible_before(frame, done)
-    invariant is_worst_before(stack, lut, frame, done, worst_position, most)
     invariant differences.size == if with_differences { done } else { 0 }
     invariant every i, found in differences {
       identical(found, at_pixel(stack, lut, frame, i).difference)
