@@ -216,6 +216,6 @@ These figures are rough. They were measured on one core of a shared cloud machin
 | Baking for ten 4K frames, at sizes 17, 33 and 65 | 3 to 4 s | under 10 MB |
 | The same, if it misses | 7 to 9 s | up to 140 MB |
 
-Ten 4K frames are 1.0 GB of the tool's memory, or 1.3 GB with alpha, and the library doesn't copy them. A size that's too small is dropped at the first color or frame that falls short, so it usually costs little, but each can cost as much as a whole bake.
+Ten 4K frames are 1.0 GB of the tool's memory, or 1.3 GB with alpha, and the library doesn't copy them. A size that's too small is dropped at the first color or frame that falls short, so it usually costs little, but each can cost as much as a size that succeeds.
 
 **A bake can't be interrupted, so allow only the sizes that you can use.** Three tables of size 256 take 0.8 GB, and trying that size takes 0.5 GB more. With such a stack and every size allowed, either bake takes a minute or two if each size is plainly too small. A plain bake takes about ten minutes if the sizes fail only on one stray entry, since each is then checked almost to the end. A bake for ten 4K frames takes four or five if they fail only on the very last pixel.
